@@ -1,0 +1,22 @@
+# Notes
+
+## Open questions about the spec
+- **Does a station that's out of range spoil the whole request?** Taken as no. Its answer is a
+  refusal, with no times, and the other stations still get theirs. A source that's out of range
+  refuses the whole request, and all its stations count as omitted.
+- **When is a station omitted?** The spec doesn't say. Taken as: when its answer doesn't fit in the
+  reply's one datagram. The omitted stations are the last ones, so a client can ask for them again.
+- **What is the model's range?** Taken as a box of latitudes and longitudes, a greatest depth, and a
+  greatest distance from the epicenter to a station, all given in the model's file.
+- **Do stations have a height?** Taken as no: they all stand on the model's surface.
+
+## Rules that must always hold
+1. The time that I'm given is the earliest of the paths that the model allows at that distance.
+2. I'm never given a time for a source or a station outside the model's range, and I'm never refused
+   for one that's inside it.
+3. Each station that I ask about is answered once, or else counted as omitted.
+4. The slow wave never arrives before the fast one, and the gap is exactly the difference between
+   the two times that I'm shown.
+5. Nothing that another sender does stops the server or changes my answer.
+6. Nobody can use the server to flood me: a reply is one datagram, at most three times the size of
+   its request.
