@@ -1,16 +1,35 @@
 // Works out the reply to a datagram.
+import format
 import json
-import ./protocol { Answer, Kilometers, Reply, Request, Source, Station }
+import ./earth { Position }
+import ./model { Model }
+import ./protocol { Answer, Arrivals, Kilometers, Outcome, Refusal, Reply, Request }
 
 // Returns none for a datagram that gets no reply.
-pub fn respond(datagram: [u8]) -> Text? {
+pub fn respond(model: Model, datagram: [u8]) -> Text? {
   request = json.decode_strict<Request>(datagram, accepts_non_finite: false) catch _ { return none }
-  answers = request.stations.map(station => answer(request.source, station))
-  json.encode(Reply { id: request.id, answers })
+  json.encode(reply_to(model, request))
 }
 
-fn answer(source: Source, station: Station) -> Answer {
-  distance = source.epicenter().km_to(station.position())
+fn reply_to(model: Model, request: Request) -> Reply {
+  Request { id, source, stations } = request
+  _ = model.source_depth(source.epicenter(), source.depth_km) catch reason {
+    return Reply { status: :refused, id, reason, answers: [], omitted: stations.size }
+  }
+
+  answers = stations.map(station => Answer {
+    name: station.name,
+    outcome: format.Flat(outcome_at(model, source.epicenter(), station.position())),
+  })
+
+  Reply { status: :ok, id, answers, omitted: 0 }
+}
+
+fn outcome_at(model: Model, epicenter: Position, station: Position) -> Outcome {
+  distance = model.station_distance(epicenter, station) catch reason {
+    return :refused(Refusal { reason })
+  }
+
   km = Kilometers.from_float(distance, :half_even) else panic("a distance on Earth is finite")
-  Answer { name: station.name, km }
+  :ok(Arrivals { km })
 }

@@ -1,4 +1,4 @@
-// arrivals --listen HOST:PORT
+// arrivals --listen HOST:PORT --model FILE
 //
 // A UDP server that says when an earthquake's waves should reach given stations.
 
@@ -6,8 +6,10 @@ import cli
 import io
 import net
 import serving
+import settings
 import tasks
 import ./lookup
+import ./model { Model }
 
 // No UDP datagram is larger, so none is dropped for its size.
 const max_request_size = 65_535
@@ -17,6 +19,7 @@ const max_requests_at_once = 64
 
 data Options is cli.Cli {
   listen: net.Address,  // where requests arrive
+  model: cli.File,      // a JSON file with the layers and their range
 }
 
 data Datagram { sender: net.Peer, bytes: List<u8> }
@@ -30,8 +33,8 @@ fn next_datagram(socket: net.Socket) -> tasks.Next<Datagram> {
   }
 }
 
-fn handle_datagram(socket: net.Socket, datagram: Datagram) {
-  reply = lookup.respond(datagram.bytes) else return
+fn handle_datagram(socket: net.Socket, model: Model, datagram: Datagram) {
+  reply = lookup.respond(model, datagram.bytes) else return
 
   // A reply that can't be sent is like one that's lost on the way: the client asks again.
   _ = Udp.reply(socket, datagram.sender, reply)
@@ -39,19 +42,24 @@ fn handle_datagram(socket: net.Socket, datagram: Datagram) {
 
 // Gives each datagram a task of its own, so a panic ends only that request. Returns true if it was
 // canceled, and false if the socket failed.
-fn serve(socket: net.Socket) -> Bool {
+fn serve(socket: net.Socket, model: Model) -> Bool {
   tasks.workers<Datagram>(
     max_tasks: max_requests_at_once,
     limits: tasks.request_limits,
     () => next_datagram(socket),
-    datagram => handle_datagram(socket, datagram),
+    datagram => handle_datagram(socket, model, datagram),
   )
   tasks.is_canceled()
 }
 
 // The exit code is 2 if the server can't start, and 1 if its socket fails later.
 fn main() -> u8 {
-  Options { listen: address } = cli.read<Options>("arrivals") catch e { return cli.report(e) }
+  options = cli.read<Options>("arrivals") catch e { return cli.report(e) }
+  model = settings.json_file<Model>(options.model.path()) catch e {
+    return io.report(2, "arrivals: {e}")
+  }
+
+  address = options.listen
   _serving = serving.begin()
   socket = net.listen_udp(address.host, address.port) catch e {
     return io.report(2, "arrivals: {e}")
@@ -59,6 +67,7 @@ fn main() -> u8 {
 
   port = LocalPort.of_socket(socket) else panic("an open UDP socket has a port")
   Console.line("listening on {address.line_with_port(port)}")
-  was_told_to_stop = tasks.cancel_when(() => serve(socket), () => { _ = Signal.wait_for_term() })
+  was_told_to_stop =
+    tasks.cancel_when(() => serve(socket, model), () => { _ = Signal.wait_for_term() })
   if was_told_to_stop { 0 } else { io.report(1, "arrivals: the socket failed") }
 }

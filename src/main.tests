@@ -1,10 +1,18 @@
 // These tests run the real main on a simulated network and clock.
 import server/scenarios { checkpoint, send_sigterm, udp_connect_to, write_bytes }
+import ./samples { request }
 
 with scenarios
 
+const near = `{"name":"A","lat":17,"lon":-99}`
+
 fn with_server(scenario: fn()) {
-  scenarios.run(main, settings: ["--listen", "127.0.0.1:8090"], scenario)
+  scenarios.run(
+    main,
+    settings: ["--listen", "127.0.0.1:8090", "--model", "model.json"],
+    files: [("model.json", samples.model_json)],
+    scenario,
+  )
 }
 
 // Sends a datagram, and returns the reply, which is empty if none comes.
@@ -13,15 +21,29 @@ fn ask(client: Str, datagram: [u8]) -> Text {
   write_bytes(client, datagram, 1s).bytes().utf8_lossy()
 }
 
-fn request(id: Str, stations: Str) -> Text {
-  source = `{"lat":16,"lon":-99,"depth_km":10}`
-  "\{\"id\":\"{id}\",\"source\":{source},\"stations\":[{stations}]}"
-}
-
 test "a station is told its distance" {
   with_server(() => {
-    expect ask("client", request("drill", `{"name":"A","lat":17,"lon":-99}`))
-      == `{"id":"drill","answers":[{"name":"A","km":111.195}]}`
+    expect ask("client", request("drill", near))
+      == `{"status":"ok","id":"drill","answers":[{"status":"ok","name":"A","km":111.195}],`
+        + `"omitted":0}`
+  })
+}
+
+test "a station that's out of range is refused, and the others are still answered" {
+  with_server(() => {
+    far = `{"name":"B","lat":22,"lon":-99},{"name":"C","lat":17,"lon":99}`
+    expect ask("client", request("drill", "{far},{near}")).contains(
+      `[{"status":"refused","name":"B","reason":"too_far"},`
+        + `{"status":"refused","name":"C","reason":"outside_region"},`
+        + `{"status":"ok","name":"A",`
+    )
+  })
+}
+
+test "a source that's out of range is refused, and its stations are counted as omitted" {
+  with_server(() => {
+    expect ask("client", request("drill", near, `{"lat":16,"lon":-99,"depth_km":101}`))
+      == `{"status":"refused","id":"drill","reason":"too_deep","answers":[],"omitted":1}`
   })
 }
 

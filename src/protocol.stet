@@ -1,6 +1,8 @@
 // What requests and replies hold. Each is one JSON object, in one datagram.
+import format
 import json { Json }
 import ./earth { Position }
+import ./model { OutOfRange }
 
 pub type Name = Text where 1 <= it.size <= 64
 pub type Kilometers = Decimal(3)
@@ -14,5 +16,20 @@ pub data Request is Json { id: Name?, source: Source, stations: List<Station> }
 pub fn Source.epicenter(self) -> Position { Position { lat: @lat, lon: @lon } }
 pub fn Station.position(self) -> Position { Position { lat: @lat, lon: @lon } }
 
-pub data Answer { name: Name, km: Kilometers }
-pub data Reply is Json { id: Name?, answers: List<Answer> }
+pub data Arrivals { km: Kilometers }
+pub data Refusal { reason: OutOfRange }
+
+pub type Outcome = ok(Arrivals) | refused(Refusal)
+pub Outcome is Json { tag = :member("status") }
+
+pub data Answer { name: Name, outcome: format.Flat<Outcome> }
+
+pub type Status = ok | refused
+
+pub data Reply is Json {
+  status: Status,
+  id: Name?,
+  reason: OutOfRange? = none,  // why the source was refused
+  answers: List<Answer>,
+  omitted: Size,  // how many stations have no answer, which are the last ones in the request
+}

@@ -1,0 +1,55 @@
+// The operator's model of the ground, and the range in which it holds.
+import json { Json }
+import ./earth { Position }
+
+// These are the Earth's own limits: its radius, and half the way around it.
+pub type Depth = F64 where 0.0 <= it <= 6371.0, "must be 0 to 6371 km"
+pub type Distance = F64 where 0.0 <= it <= 20_016.0, "must be 0 to 20016 km"
+
+// Wider than any real ground needs, but it catches a speed that was given in meters per second.
+pub type Speed = F64 where 0.001 <= it <= 20.0, "must be 0.001 to 20 km/s"
+
+// A layer reaches down to the top of the next one, and the last has no bottom.
+pub data Layer { top_km: Depth, p_km_s: Speed, s_km_s: Speed }
+  where s_km_s <= 0.99 * p_km_s, "must have an s_km_s at least 1% below its p_km_s"
+
+pub type Layers = List<Layer>
+  where are_stacked(it), "must start at a top_km of 0, and each be deeper than the one before"
+
+fn are_stacked(layers: [Layer]) -> Bool {
+  layers.size > 0
+    and layers[0].top_km == 0.0
+    and every i in 1..layers.size { layers[i - 1].top_km < layers[i].top_km }
+}
+
+pub data Region { south: F64, north: F64, west: F64, east: F64 }
+  where -90.0 <= south < north <= 90.0 and -180.0 <= west < east <= 180.0,
+    "must have -90 <= south < north <= 90 and -180 <= west < east <= 180"
+
+pub data Model is Json {
+  region: Region,
+  max_depth_km: Depth,
+  max_distance_km: Distance,  // from the epicenter to a station
+  layers: Layers,
+}
+
+pub type OutOfRange = outside_region | above_surface | too_deep | too_far
+
+fn Region.contains(self, position: Position) -> Bool {
+  @south <= position.lat <= @north and @west <= position.lon <= @east
+}
+
+// Returns the depth of a source that's in range.
+pub fn Model.source_depth(self, epicenter: Position, depth_km: F64) -> Depth fails OutOfRange {
+  if not @region.contains(epicenter) { fail :outside_region }
+  if depth_km < 0.0 { fail :above_surface }
+  if depth_km <= @max_depth_km { depth_km } else { fail :too_deep }
+}
+
+// Returns the distance to a station that's in range.
+pub fn Model.station_distance(self, epicenter: Position, station: Position) -> Distance
+    fails OutOfRange {
+  if not @region.contains(station) { fail :outside_region }
+  km = epicenter.km_to(station)
+  if km <= @max_distance_km { km } else { fail :too_far }
+}
