@@ -21,11 +21,12 @@ fn ask(client: Str, datagram: [u8]) -> Text {
   write_bytes(client, datagram, 1s).bytes().utf8_lossy()
 }
 
-test "a station is told its distance" {
+// The straight line from 12 km down to 111.195 km away is 111.841 km long.
+test "a station is told when each wave arrives, and the gap between them" {
   with_server(() => {
     expect ask("client", request("drill", near))
-      == `{"status":"ok","id":"drill","answers":[{"status":"ok","name":"A","km":111.195}],`
-        + `"omitted":0}`
+      == `{"status":"ok","id":"drill","answers":[{"status":"ok","name":"A","km":111.195,`
+        + `"p":18.640,"s":37.280,"gap":18.640}],"omitted":0}`
   })
 }
 

@@ -3,6 +3,7 @@ import format
 import json { Json }
 import ./earth { Position }
 import ./model { OutOfRange }
+import ./rays { Seconds }
 
 pub type Name = Text where 1 <= it.size <= 64
 pub type Kilometers = Decimal(3)
@@ -16,7 +17,9 @@ pub data Request is Json { id: Name?, source: Source, stations: List<Station> }
 pub fn Source.epicenter(self) -> Position { Position { lat: @lat, lon: @lon } }
 pub fn Station.position(self) -> Position { Position { lat: @lat, lon: @lon } }
 
-pub data Arrivals { km: Kilometers }
+// The times are counted from the earthquake's start.
+pub data Arrivals { km: Kilometers, p: Seconds, s: Seconds, gap: Seconds }
+
 pub data Refusal { reason: OutOfRange }
 
 pub type Outcome = ok(Arrivals) | refused(Refusal)

@@ -1,0 +1,74 @@
+// How long a wave takes to get from a source to a point on the surface, through flat layers.
+import ./model { Depth, Distance, Layer, Layers, Speed }
+
+// Each halves the range of the sine, which is then known to about 1e-15.
+const bisection_steps = 50
+
+pub type Wave = p | s
+pub type Seconds = Decimal(3)
+
+// One crossing of a layer, or of the part of it that's above or below the source.
+data Leg { height_km: F64, speed: Speed }
+
+// By Snell's law, the sine of a ray's angle from the vertical is in proportion to the speed of the
+// rock that it's in. So its sine at one speed gives its direction in every layer.
+data Ray { sine: F64, at_speed: Speed }
+
+fn speed_in(layer: Layer, wave: Wave) -> Speed {
+  match wave {
+    :p => layer.p_km_s
+    :s => layer.s_km_s
+  }
+}
+
+// Returns a leg for each layer that has some thickness between the two depths.
+fn legs_between(layers: [Layer], wave: Wave, upper_km: Depth, lower_km: Depth) -> List<Leg> {
+  var legs = List<Leg>()
+  for i, layer in layers {
+    bottom_km = if layers.get(i + 1) is some(next) { min(next.top_km, lower_km) } else { lower_km }
+    height_km = bottom_km - max(layer.top_km, upper_km)
+    if height_km > 0.0 { legs.push(Leg { height_km, speed: speed_in(layer, wave) }) }
+  }
+
+  legs
+}
+
+fn Ray.sine_in(self, leg: Leg) -> F64 { @sine * (leg.speed / @at_speed) }
+
+fn Ray.cosine_in(self, leg: Leg) -> F64 {
+  sine = @sine_in(leg)
+  ((1.0 - sine) * (1.0 + sine)).sqrt()
+}
+
+// Returns how far sideways the ray moves as it crosses the legs.
+fn Ray.reach_km(self, legs: [Leg]) -> F64 {
+  legs.sum(leg => leg.height_km * @sine_in(leg) / @cosine_in(leg))
+}
+
+// Adds the time that's due to moving sideways to the time that's due to crossing the legs. Unlike a
+// sum of each leg's length over its speed, this stays accurate for a ray that's almost horizontal,
+// where the smallest change of the sine moves the reach a long way.
+fn Ray.travel_time(self, legs: [Leg], km: Distance) -> Seconds {
+  sideways = km * @sine / @at_speed
+  crossing = legs.sum(leg => leg.height_km * @cosine_in(leg) / leg.speed)
+  Seconds.from_float(sideways + crossing, :half_even)
+    else panic("the ranges of depths, distances and speeds keep a time small")
+}
+
+// Returns the time of the ray that climbs from the source to the station, bending at each boundary.
+pub fn direct_time(layers: Layers, wave: Wave, depth_km: Depth, km: Distance) -> Seconds {
+  legs = legs_between(layers, wave, 0.0, depth_km)
+  fastest = legs.max_by(leg => leg.speed) else {
+    // The source is at the surface, so the ray runs along it.
+    return Ray { sine: 1.0, at_speed: speed_in(layers[0], wave) }.travel_time([], km)
+  }
+
+  // The reach grows from 0 without limit, as the sine in the fastest layer goes from 0 to 1.
+  var low = 0.0, high = 1.0
+  for _ in 0..bisection_steps {
+    ray = Ray { sine: (low + high) / 2.0, at_speed: fastest.speed }
+    if ray.reach_km(legs) <= km { low = ray.sine } else { high = ray.sine }
+  }
+
+  Ray { sine: low, at_speed: fastest.speed }.travel_time(legs, km)
+}
