@@ -32,7 +32,7 @@ fn outcome_at(model: Model, epicenter: Position, depth_km: Depth, station: Posit
   }
 
   km = Kilometers.from_float(distance, :half_even) else panic("a distance on Earth is finite")
-  p = rays.direct_time(model.layers, :p, depth_km, distance)
-  s = rays.direct_time(model.layers, :s, depth_km, distance)
+  p = rays.first_arrival(model.layers, :p, depth_km, distance)
+  s = rays.first_arrival(model.layers, :s, depth_km, distance)
   :ok(Arrivals { km, p, s, gap: s - p })
 }

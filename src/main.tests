@@ -21,12 +21,12 @@ fn ask(client: Str, datagram: [u8]) -> Text {
   write_bytes(client, datagram, 1s).bytes().utf8_lossy()
 }
 
-// The straight line from 12 km down to 111.195 km away is 111.841 km long.
+// At this distance the fast wave comes along the mantle, after 111.195 / 10 + 6.4 seconds.
 test "a station is told when each wave arrives, and the gap between them" {
   with_server(() => {
     expect ask("client", request("drill", near))
       == `{"status":"ok","id":"drill","answers":[{"status":"ok","name":"A","km":111.195,`
-        + `"p":18.640,"s":37.280,"gap":18.640}],"omitted":0}`
+        + `"p":17.519,"s":35.039,"gap":17.520}],"omitted":0}`
   })
 }
 

@@ -56,7 +56,7 @@ fn Ray.travel_time(self, legs: [Leg], km: Distance) -> Seconds {
 }
 
 // Returns the time of the ray that climbs from the source to the station, bending at each boundary.
-pub fn direct_time(layers: Layers, wave: Wave, depth_km: Depth, km: Distance) -> Seconds {
+fn direct_time(layers: Layers, wave: Wave, depth_km: Depth, km: Distance) -> Seconds {
   legs = legs_between(layers, wave, 0.0, depth_km)
   fastest = legs.max_by(leg => leg.speed) else {
     // The source is at the surface, so the ray runs along it.
@@ -71,4 +71,39 @@ pub fn direct_time(layers: Layers, wave: Wave, depth_km: Depth, km: Distance) ->
   }
 
   Ray { sine: low, at_speed: fastest.speed }.travel_time(legs, km)
+}
+
+// Returns the time of the head wave, which drops to the top of a layer, runs along it and climbs to
+// the station. Returns none if the model doesn't allow that path.
+fn head_wave_time(
+  layers: Layers,
+  wave: Wave,
+  depth_km: Depth,
+  km: Distance,
+  along: Layer,
+) -> Seconds? {
+  if along.top_km < depth_km { return none }
+  down = legs_between(layers, wave, depth_km, along.top_km)
+  up = legs_between(layers, wave, 0.0, along.top_km)
+  legs = down + up
+
+  // A ray that's horizontal in this layer can only cross slower ones.
+  ray = Ray { sine: 1.0, at_speed: speed_in(along, wave) }
+  if legs.any(leg => leg.speed >= ray.at_speed) { return none }
+
+  // Nearer than this critical distance, the formula would give a time that no wave can achieve.
+  if km < ray.reach_km(legs) { return none }
+  ray.travel_time(legs, km)
+}
+
+// Returns the time of the earliest path that the model allows.
+pub fn first_arrival(layers: Layers, wave: Wave, depth_km: Depth, km: Distance) -> Seconds {
+  var earliest = direct_time(layers, wave, depth_km, km)
+  for layer in layers {
+    if head_wave_time(layers, wave, depth_km, km, layer) is some(time) {
+      earliest = min(earliest, time)
+    }
+  }
+
+  earliest
 }
