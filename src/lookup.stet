@@ -3,27 +3,49 @@ import format
 import json
 import ./earth { Position }
 import ./model { Depth, Model }
-import ./protocol { Answer, Arrivals, Kilometers, Outcome, Refusal, Reply, Request }
+import ./protocol { Answer, Arrivals, Kilometers, Outcome, Refusal, Reply, Request, Station }
 import ./rays
+
+// This much crosses any IPv6 path, and most others, without being split into fragments.
+const max_reply_size = 1232
+
+// A sender's address can be forged, so a much larger reply could be used to flood someone else.
+const max_amplification = 3
 
 // Returns none for a datagram that gets no reply.
 pub fn respond(model: Model, datagram: [u8]) -> Text? {
+  room = min(max_reply_size, max_amplification * datagram.size)
   request = json.decode_strict<Request>(datagram, accepts_non_finite: false) catch _ { return none }
-  json.encode(reply_to(model, request))
+  json.encode(reply_to(model, request, room))
 }
 
-fn reply_to(model: Model, request: Request) -> Reply {
+// Answers the stations in order, for as long as the reply fits in `room` bytes.
+fn reply_to(model: Model, request: Request, room: Int) -> Reply {
   Request { id, source, stations } = request
+  var reply = Reply { status: :ok, id, answers: [], omitted: stations.size }
+  if has_duplicate_names(stations) { return Reply { ..reply, status: :duplicate_names } }
   depth_km = model.source_depth(source.epicenter(), source.depth_km) catch reason {
-    return Reply { status: :refused, id, reason, answers: [], omitted: stations.size }
+    return Reply { ..reply, status: :refused, reason }
   }
 
-  answers = stations.map(station => Answer {
-    name: station.name,
-    outcome: format.Flat(outcome_at(model, source.epicenter(), depth_km, station.position())),
-  })
+  for station in stations {
+    outcome = outcome_at(model, source.epicenter(), depth_km, station.position())
+    answer = Answer { name: station.name, outcome: format.Flat(outcome) }
+    longer = Reply { ..reply, answers: reply.answers + [answer], omitted: reply.omitted - 1 }
+    if json.encode(longer).size > room { break }
+    reply = longer
+  }
 
-  Reply { status: :ok, id, answers, omitted: 0 }
+  reply
+}
+
+fn has_duplicate_names(stations: [Station]) -> Bool {
+  var names = Set<Text>()
+  for station in stations {
+    if not names.add(station.name) { return true }
+  }
+
+  false
 }
 
 fn outcome_at(model: Model, epicenter: Position, depth_km: Depth, station: Position) -> Outcome {

@@ -27,7 +27,7 @@ pub Outcome is Json { tag = :member("status") }
 
 pub data Answer { name: Name, outcome: format.Flat<Outcome> }
 
-pub type Status = ok | refused
+pub type Status = ok | refused | duplicate_names
 
 pub data Reply is Json {
   status: Status,
