@@ -3,7 +3,9 @@ import format
 import json
 import ./earth { Position }
 import ./model { Depth, Model }
-import ./protocol { Answer, Arrivals, Kilometers, Outcome, Refusal, Reply, Request, Station }
+import ./protocol {
+  Answer, Arrivals, Complaint, Kilometers, Name, Outcome, Refusal, Reply, Request, Station,
+}
 import ./rays
 
 // This much crosses any IPv6 path, and most others, without being split into fragments.
@@ -15,8 +17,23 @@ const max_amplification = 3
 // Returns none for a datagram that gets no reply.
 pub fn respond(model: Model, datagram: [u8]) -> Text? {
   room = min(max_reply_size, max_amplification * datagram.size)
-  request = json.decode_strict<Request>(datagram, accepts_non_finite: false) catch _ { return none }
+  request = json.decode_strict<Request>(datagram, accepts_non_finite: false) catch e {
+    return complain(datagram, e, room)
+  }
+
   json.encode(reply_to(model, request, room))
+}
+
+// Says what's wrong with a request, or if there's no room for that, just that something is.
+fn complain(datagram: [u8], error: json.Error, room: Int) -> Text? {
+  if not protocol.looks_like_request(datagram) { return none }
+  id = readable_id(datagram)
+  explained = json.encode(Complaint { id, error: "{error}" })
+  if explained.size <= room { explained } else { json.encode(Complaint { id, error: none }) }
+}
+
+fn readable_id(datagram: [u8]) -> Name? {
+  json.parse(datagram).at("id").decode<Name>() catch _ { return none }
 }
 
 // Answers the stations in order, for as long as the reply fits in `room` bytes.

@@ -67,3 +67,51 @@ test "the first station is answered whatever its name, however tersely it's aske
   expect reply.contains(`"gap":`) and reply.ends_with(`"omitted":0}`)
   expect reply.size <= min(1232, 3 * datagram.size)
 }
+
+const valid_request = samples.request("drill", `{"name":"A","lat":17,"lon":-99}`)
+
+// Returns the reply to the valid request after one change to its text.
+fn reply_after(from: Str, to: Str) -> Text {
+  respond(samples.model(), valid_request.replace(from, to)) else "no reply"
+}
+
+test "a request that can't be read is told why" {
+  expect reply_after(`"lat":17,`, "")
+    == `{"status":"invalid","id":"drill","error":"\"stations[0].lat\": is needed"}`
+  expect reply_after("depth_km", "depth").contains("depth")
+  expect reply_after("]}", "").starts_with(`{"status":"invalid","error":`)
+  expect reply_after("drill", "a".repeat(65)).starts_with(`{"status":"invalid","error":`)
+}
+
+test "a number or a name that can't be used makes a request invalid" {
+  (from, to) = each(
+    (`:12`, `:1e999`),
+    (`:12`, `:"NaN"`),
+    (`:17`, `:null`),
+    (`"A"`, `""`),
+    (`"A"`, `"A","height_km":2`),
+  )
+  expect reply_after(from, to).starts_with(`{"status":"invalid","id":"drill","error":`)
+}
+
+test "a complaint leaves out an explanation that doesn't fit" {
+  expect respond(samples.model(), `"source"`) == `{"status":"invalid"}`
+}
+
+test "a reply gets no reply, even if it has a request's words in it" {
+  reply = reply_after("drill", each("source", "stations"))
+  expect respond(samples.model(), reply) is none
+}
+
+test "no damage to a request gets a large reply, or starts an endless exchange" (
+  start: u8,
+  removed: u8,
+  inserted: List<u8>,
+) {
+  bytes = valid_request.bytes
+  from = Int(start) % bytes.size
+  datagram = concat([bytes[..from], inserted, bytes[min(from + removed, bytes.size)..]])
+  reply = respond(samples.model(), datagram) else return
+  expect reply.size <= min(1232, 3 * datagram.size)
+  expect respond(samples.model(), reply) is none
+}

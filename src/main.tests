@@ -1,4 +1,5 @@
 // These tests run the real main on a simulated network and clock.
+import tasks
 import server/scenarios { checkpoint, send_sigterm, udp_connect_to, write_bytes }
 import ./samples { request }
 
@@ -45,6 +46,26 @@ test "a source that's out of range is refused, and its stations are counted as o
   with_server(() => {
     expect ask("client", request("drill", near, `{"lat":16,"lon":-99,"depth_km":101}`))
       == `{"status":"refused","id":"drill","reason":"too_deep","answers":[],"omitted":1}`
+  })
+}
+
+test "the server carries on after datagrams that aren't requests" {
+  with_server(() => {
+    expected = ask("client", request("drill", near))
+    expect ask("stranger", [0, 1, 255]) == ""
+    expect ask("stranger", expected) == ""
+    expect ask("stranger", request("bad", "[".repeat(60_000))).starts_with(`{"status":"invalid"`)
+    expect ask("client", request("drill", near)) == expected
+  })
+}
+
+test "clients that ask at once get the replies that they would get alone" {
+  with_server(() => {
+    requests = List.filled_by(4, i => request("{i}", `{"name":"A","lon":-99,"lat":` + "{17 + i}}"))
+    alone = requests.map(datagram => ask("alone", datagram))
+    expect alone.all(reply => reply.contains(`"gap":`))
+    together = simulate(only: [], () => tasks.map_index(4, i => ask("client-{i}", requests[i])))
+    expect together == alone
   })
 }
 

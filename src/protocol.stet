@@ -36,3 +36,13 @@ pub data Reply is Json {
   answers: List<Answer>,
   omitted: Size,  // how many stations have no answer, which are the last ones in the request
 }
+
+// The reply to a request that can't be read. It has no counts, since its stations aren't known.
+pub data Complaint is Json { status: Text = "invalid", id: Name?, error: Text? }
+
+// Tells an attempt at a request from other traffic, which gets no reply. Two servers that
+// complained about each other's replies would never stop.
+pub fn looks_like_request(datagram: [u8]) -> Bool {
+  not datagram.starts_with(`{"status":`)
+    and (datagram.contains(`"source"`) or datagram.contains(`"stations"`))
+}
