@@ -1,0 +1,76 @@
+// Checks the built server, for what a simulation can't show: real sockets, the largest datagram and
+// exit codes. It's run in an empty folder, with the program's path in PROGRAM and a free port in
+// PORT.
+import exec
+import io
+import json
+import net
+import settings
+import tasks
+
+const example_model: [u8] = embed "../models/example.json"
+const largest_datagram = 65_507
+
+fn start_server(port: net.Port) -> exec.Child {
+  program = Env.get("PROGRAM") else panic("PROGRAM isn't set")
+  command = exec.any_program(program, ["--listen", "127.0.0.1:{port}", "--model", "model.json"])
+  :started(server) = exec.start(command, exec.Start { output: :pipe, error: :inherit })
+    else panic("the server didn't start")
+  server
+}
+
+fn connect(port: net.Port) -> net.Socket {
+  :ok(socket) = Udp.connect("127.0.0.1", port) else panic("there's no socket")
+  socket
+}
+
+fn request(id: Str, station_count: Int) -> Text {
+  source = `{"lat":16,"lon":-98,"depth_km":20}`
+  stations = List.filled_by(station_count, i => "\{\"name\":\"{i}\",\"lat\":19,\"lon\":-99}")
+  "\{\"id\":\"{id}\",\"source\":{source},\"stations\":[{stations.join(",")}]}"
+}
+
+fn send(socket: net.Socket, datagram: Str) {
+  if Udp.write(socket, datagram) is not :sent { panic("a request wasn't sent") }
+}
+
+fn check_reply(socket: net.Socket, id: Str, station_count: Int) {
+  var bytes = List<u8>()
+  received = tasks.limit_waits(20s, () => Udp.receive(socket, edit bytes, largest_datagram))
+  if received is not :ok(_, _) { panic("no reply came") }
+  if bytes.size > 1232 { panic("the reply is too large") }
+
+  reply = json.parse(bytes)
+  if reply.at("id").text() != id { panic("the reply is for another request") }
+  answered = reply.at("answers").items().count()
+  if answered + reply.at("omitted").int() != station_count { panic("a station is unaccounted for") }
+  if reply.at("answers").item(0).at("gap").float() <= 0.0 { panic("the gap is wrong") }
+}
+
+fn check_refuses_to_start(port: net.Port) {
+  server = start_server(port)
+  if Exec.stream(server, :output)?.next() is not none { panic("the server started") }
+  if Exec.wait(server) is not :exited(2) { panic("the exit code is wrong") }
+}
+
+fn main() {
+  port = settings.port("PORT") else panic("PORT isn't set")
+  check_refuses_to_start(port)  // There's no model yet.
+  io.save("model.json", "\{}")
+  check_refuses_to_start(port)
+
+  io.save("model.json", example_model)
+  server = start_server(port)
+  if Exec.stream(server, :output)?.next() is none { panic("the server didn't start") }
+  check_refuses_to_start(port)  // The port is taken.
+
+  clients = List.filled_by(100, _ => connect(port))
+  for i, client in clients { send(client, request("{i}", 3)) }
+  for i, client in clients { check_reply(client, "{i}", 3) }
+
+  crowded = request("largest", 1870)
+  send(clients[0], crowded + " ".repeat(largest_datagram - crowded.size))
+  check_reply(clients[0], "largest", 1870)
+
+  if exec.stop(server, :term, 10s) is not :exited(0) { panic("the server didn't stop cleanly") }
+}
