@@ -38,6 +38,27 @@ fn readable_id(datagram: [u8]) -> Name? {
 
 // Answers the stations in order, for as long as the reply fits in `room` bytes.
 fn reply_to(model: Model, request: Request, room: Int) -> Reply {
+  // Each station is answered in its turn or counted as omitted, and no name is answered twice.
+  claim result.answers.size + result.omitted == request.stations.size
+  claim every i, answer in result.answers { answer.name == request.stations[i].name }
+  claim every i in 0..result.answers.size {
+    every j in 0..i { result.answers[j].name != result.answers[i].name }
+  }
+
+  // A request is turned down just when a name repeats or the source is out of range.
+  spec epicenter = request.source.epicenter()
+  claim (result.status is :ok)
+    == (are_distinct(request.stations) and model.covers_source(epicenter, request.source.depth_km))
+  claim if result.status is not :ok { result.answers.is_empty() }
+
+  // An answer is the one for its own station, and never makes the reply too large.
+  claim every i, answer in result.answers {
+    answer.outcome.value
+      == outcome_at(model, epicenter, request.source.depth_km, request.stations[i].position())
+  }
+
+  claim if not result.answers.is_empty() { json.encode(result).size <= room }
+
   Request { id, source, stations } = request
   var reply = Reply { status: :ok, id, answers: [], omitted: stations.size }
   if has_duplicate_names(stations) { return Reply { ..reply, status: :duplicate_names } }
@@ -56,7 +77,15 @@ fn reply_to(model: Model, request: Request, room: Int) -> Reply {
   reply
 }
 
+spec fn are_distinct(stations: [Station]) -> Bool {
+  every i in 0..stations.size {
+    every j in 0..i { stations[j].name != stations[i].name }
+  }
+}
+
 fn has_duplicate_names(stations: [Station]) -> Bool {
+  claim result == not are_distinct(stations)
+
   var names = Set<Text>()
   for station in stations {
     if not names.add(station.name) { return true }
@@ -66,6 +95,13 @@ fn has_duplicate_names(stations: [Station]) -> Bool {
 }
 
 fn outcome_at(model: Model, epicenter: Position, depth_km: Depth, station: Position) -> Outcome {
+  claim (result is :ok(_)) == model.covers_station(epicenter, station)
+  claim if result is :ok(arrivals) {
+    arrivals.p == rays.first_arrival(model.layers, :p, depth_km, epicenter.km_to(station))
+      and arrivals.s == rays.first_arrival(model.layers, :s, depth_km, epicenter.km_to(station))
+      and arrivals.gap == arrivals.s - arrivals.p
+  }
+
   distance = model.station_distance(epicenter, station) catch reason {
     return :refused(Refusal { reason })
   }

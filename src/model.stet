@@ -39,8 +39,27 @@ fn Region.contains(self, position: Position) -> Bool {
   @south <= position.lat <= @north and @west <= position.lon <= @east
 }
 
+// The model's range, as the claims state it.
+spec fn Model.covers_place(self, place: Position) -> Bool {
+  place.lat >= @region.south
+    and place.lat <= @region.north
+    and place.lon >= @region.west
+    and place.lon <= @region.east
+}
+
+pub spec fn Model.covers_source(self, epicenter: Position, depth_km: F64) -> Bool {
+  @covers_place(epicenter) and 0.0 <= depth_km <= @max_depth_km
+}
+
+pub spec fn Model.covers_station(self, epicenter: Position, station: Position) -> Bool {
+  @covers_place(station) and epicenter.km_to(station) <= @max_distance_km
+}
+
 // Returns the depth of a source that's in range.
 pub fn Model.source_depth(self, epicenter: Position, depth_km: F64) -> Depth fails OutOfRange {
+  claim succeeds == @covers_source(epicenter, depth_km)
+  claim if succeeds { identical(result, depth_km) }
+
   if not @region.contains(epicenter) { fail :outside_region }
   if depth_km < 0.0 { fail :above_surface }
   if depth_km <= @max_depth_km { depth_km } else { fail :too_deep }
@@ -49,6 +68,9 @@ pub fn Model.source_depth(self, epicenter: Position, depth_km: F64) -> Depth fai
 // Returns the distance to a station that's in range.
 pub fn Model.station_distance(self, epicenter: Position, station: Position) -> Distance
     fails OutOfRange {
+  claim succeeds == @covers_station(epicenter, station)
+  claim if succeeds { identical(result, epicenter.km_to(station)) }
+
   if not @region.contains(station) { fail :outside_region }
   km = epicenter.km_to(station)
   if km <= @max_distance_km { km } else { fail :too_far }

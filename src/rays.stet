@@ -98,6 +98,16 @@ fn head_wave_time(
 
 // Returns the time of the earliest path that the model allows.
 pub fn first_arrival(layers: Layers, wave: Wave, depth_km: Depth, km: Distance) -> Seconds {
+  // No allowed path is earlier.
+  claim result <= direct_time(layers, wave, depth_km, km)
+  claim every layer in layers {
+    if head_wave_time(layers, wave, depth_km, km, layer) is some(time) { result <= time }
+  }
+
+  // And it's the time of one of them.
+  claim result == direct_time(layers, wave, depth_km, km)
+    or any layer in layers { head_wave_time(layers, wave, depth_km, km, layer) == result }
+
   var earliest = direct_time(layers, wave, depth_km, km)
   for layer in layers {
     if head_wave_time(layers, wave, depth_km, km, layer) is some(time) {
