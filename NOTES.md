@@ -20,3 +20,14 @@
 5. Nothing that another sender does stops the server or changes my answer.
 6. Nobody can use the server to flood me: a reply is one datagram, at most three times the size of
    its request.
+
+## Other rules
+- A datagram that can't be read gets no reply unless it has `"source"` or `"stations"` in it. Nor
+  does one of the server's own replies.
+- A field that the protocol or the model's format doesn't have is an error, and isn't skipped.
+- Names are compared byte for byte, so `CDMX` and `cdmx` are two stations.
+- A request with both a duplicate name and a source out of range is told `duplicate_names`.
+- Distances are measured on a sphere with a radius of 6,371 km, and then laid flat.
+- A source that's exactly on a boundary can send a head wave along that boundary.
+- A region can't cross the 180th meridian, and longitudes aren't wrapped, so 261 doesn't mean -99.
+- The model is read once, at the start.
