@@ -9,9 +9,12 @@ pub type Distance = F64 where 0.0 <= it <= 20_016.0, "must be 0 to 20016 km"
 // Wider than any real ground needs, but it catches a speed that was given in meters per second.
 pub type Speed = F64 where 0.001 <= it <= 20.0, "must be 0.001 to 20 km/s"
 
+// This is 99%, with a margin for rounding, since in floats 0.99 * 6 is less than 5.94.
+const max_speed_ratio = 0.99 + 1e-15
+
 // A layer reaches down to the top of the next one, and the last has no bottom.
 pub data Layer { top_km: Depth, p_km_s: Speed, s_km_s: Speed }
-  where s_km_s <= 0.99 * p_km_s, "must have an s_km_s at least 1% below its p_km_s"
+  where s_km_s <= max_speed_ratio * p_km_s, "must have an s_km_s at least 1% below its p_km_s"
 
 pub type Layers = List<Layer>
   where are_stacked(it), "must start at a top_km of 0, and each be deeper than the one before"

@@ -20,6 +20,16 @@ test "a model that makes no sense is refused, with the reason" {
   expect not are_stacked([])
 }
 
+// In floats, 0.99 * 6 is a little less than 5.94.
+test "an S speed may be exactly 1% below the P speed, but no closer" {
+  expect complaint(`"s_km_s": 3`, `"s_km_s": 5.94`) == "accepted"
+  expect complaint(`"s_km_s": 3`, `"s_km_s": 5.940001`).contains("at least 1% below")
+  for hundredths in 1..=2000 {
+    speeds = "\"p_km_s\": {hundredths}e-2, \"s_km_s\": {99 * hundredths}e-4"
+    expect complaint(`"p_km_s": 6, "s_km_s": 3`, speeds) == "accepted"
+  }
+}
+
 test "a layer may be slower than the one above it" {
   expect complaint(`"p_km_s": 10, "s_km_s": 5`, `"p_km_s": 4, "s_km_s": 2`) == "accepted"
 }
