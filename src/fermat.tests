@@ -15,7 +15,7 @@ fn Segment.seconds(self, extra_width: F64 = 0.0) -> F64 {
 fn quickest(take route: List<Segment>, km: F64) -> F64 {
   route[0].width = km
   var step = km
-  while step > 1e-7 {
+  while step > 1e-11 {
     var has_improved = false
     for from in 0..route.size {
       for to in 0..route.size {
@@ -36,6 +36,31 @@ fn quickest(take route: List<Segment>, km: F64) -> F64 {
   route.sum(segment => segment.seconds())
 }
 
+// Tries turning back at the source and at every boundary below it, where a route may also run
+// level.
+fn quickest_of_all(layers: [Layer], wave: Wave, depth: F64, km: F64) -> F64 {
+  var route = List<Segment>(), best = F64.infinity()
+  for i, layer in layers {
+    top = layer.top_km
+    speed = if wave is :p { layer.p_km_s } else { layer.s_km_s }
+    if top >= depth {
+      best = min(best, quickest(route + [Segment { height: 0.0, speed }], km))
+    }
+
+    bottom = if i == layers.size - 1 { max(top, depth) } else { layers[i + 1].top_km }
+    if top < depth <= bottom {
+      best = min(best, quickest(route + [Segment { height: depth - top, speed }], km))
+    }
+
+    route.push(Segment { height: bottom - top, speed })
+    if bottom > depth {
+      route.push(Segment { height: bottom - max(top, depth), speed })
+    }
+  }
+
+  best
+}
+
 // The ground is a stack of slabs, with thicknesses in kilometers and speeds in halves of a km/s.
 // Small ranges often give equal speeds, slow layers under fast ones, and sources on a boundary.
 type Thickness = Int where 1 <= it <= 12
@@ -48,32 +73,6 @@ data Slab { thickness: Thickness, slow: SlowSpeed, lead: SpeedLead }
 
 fn Slab.speed(self, wave: Wave) -> F64 {
   F64(if wave is :p { @slow + @lead } else { @slow }) / 2.0
-}
-
-// Tries turning back at the source and at every boundary below it, where a route may also run
-// level.
-fn quickest_of_all(slabs: [Slab], wave: Wave, depth: Int, km: F64) -> F64 {
-  var route = List<Segment>(), top = 0, best = F64.infinity()
-  for i, slab in slabs {
-    speed = slab.speed(wave)
-    if top >= depth {
-      best = min(best, quickest(route + [Segment { height: 0.0, speed }], km))
-    }
-
-    bottom = if i == slabs.size - 1 { max(top, depth) } else { top + slab.thickness }
-    if top < depth <= bottom {
-      best = min(best, quickest(route + [Segment { height: F64(depth - top), speed }], km))
-    }
-
-    route.push(Segment { height: F64(bottom - top), speed })
-    if bottom > depth {
-      route.push(Segment { height: F64(bottom - max(top, depth)), speed })
-    }
-
-    top = bottom
-  }
-
-  best
 }
 
 fn layers_of(slabs: [Slab]) -> Layers {
@@ -91,10 +90,10 @@ test "the first arrival is the quickest route, to the nearest millisecond" (
   meters: Meters,
   wave: Wave,
 ) {
-  slabs = stack[..count]
+  layers = layers_of(stack[..count])
   for km in [0.0, 3.0, 10.0, 30.0, 100.0, F64(meters) / 1000.0] {
-    time = rays.first_arrival(layers_of(slabs), wave, F64(depth), km)
-    expect (F64(time) - quickest_of_all(slabs, wave, depth, km)).abs() <= 0.000_501
+    time = rays.first_arrival(layers, wave, F64(depth), km)
+    expect (F64(time) - quickest_of_all(layers, wave, F64(depth), km)).abs() <= 0.000_501
   }
 }
 
@@ -110,4 +109,106 @@ test "the slow wave never comes first, and neither comes sooner to a station far
   expect 0 <= p <= s
   expect p <= rays.first_arrival(layers, :p, F64(depth), km + 1.0)
   expect s <= rays.first_arrival(layers, :s, F64(depth), km + 1.0)
+}
+
+// Harsh ground has what a model may hold but round numbers never show: layers as thin as a float
+// allows, speeds that differ in their last bit, and the ends of each range.
+type Bed { thickness: BedThickness, contrast: Contrast, ratio: SpeedRatio }
+
+table BedThickness | km: F64 {
+  one_bit          | 0.0
+  nanometer        | 1e-12
+  millimeter       | 1e-6
+  meter            | 1e-3
+  sediment         | 0.317
+  crust            | 33.3
+  mantle           | 1270.9
+}
+
+// A bed's P speed is that of the one above, times this.
+table Contrast   | factor: F64 {
+  same           | 1.0
+  bit_faster     | 1.0 + 2.3e-16
+  bit_slower     | 1.0 - 2.3e-16
+  barely_faster  | 1.0 + 1e-11
+  barely_slower  | 1.0 - 1e-11
+  faintly_faster | 1.0 + 1e-6
+  little_faster  | 1.003
+  faster         | 1.37
+  slower         | 0.61
+  fastest        | 1e5
+  slowest        | 1e-5
+}
+
+// A bed's S speed is its P speed, times this.
+table SpeedRatio | factor: F64 {
+  closest        | 0.99
+  nearly_closest | 0.989_999
+  usual          | 0.577
+  least          | 1e-5
+}
+
+// How far the source is below a boundary.
+table Offset  | km: F64 {
+  on_it       | 0.0
+  just_above  | -1e-12
+  just_below  | 1e-12
+  meter_above | -1e-3
+  meter_below | 1e-3
+  well_below  | 14.9
+  deepest     | 6371.0
+}
+
+type MetersPerSecond = Int where 1 <= it <= 20_000
+type Boundary = Int where 0 <= it <= 4
+type AnyMeters = Int where 0 <= it <= 20_016_000
+
+data HarshGround {
+  beds: [Bed; 5],
+  count: SlabCount,
+  surface_speed: MetersPerSecond,
+  boundary: Boundary,
+  offset: Offset,
+  meters: AnyMeters,
+}
+
+fn HarshGround.layers(self) -> Layers {
+  var layers = List<Layer>(), top_km = 0.0, p_km_s = F64(@surface_speed) / 1000.0
+  for bed in @beds[..@count] {
+    p_km_s = (p_km_s * bed.contrast.factor).clamp(0.001 / 0.99, 20.0)
+    layers.push(Layer { top_km, p_km_s, s_km_s: max(p_km_s * bed.ratio.factor, 0.001) })
+    top_km = max(top_km + bed.thickness.km, F64.from_bits(top_km.bits() + 1))
+  }
+
+  layers
+}
+
+fn HarshGround.depth_km(self) -> F64 {
+  (@layers()[@boundary % @count].top_km + @offset.km).clamp(0.0, 6371.0)
+}
+
+fn HarshGround.distances(self) -> List<F64> {
+  [0.0, 1e-9, 0.002, 0.7, 41.3, 587.1, 20_016.0, F64(@meters) / 1000.0]
+}
+
+test "in harsh ground too, the first arrival is the quickest route" (
+  ground: HarshGround,
+  wave: Wave,
+) {
+  (layers, depth_km) = (ground.layers(), ground.depth_km())
+  for km in ground.distances() {
+    time = rays.first_arrival(layers, wave, depth_km, km)
+    expect (F64(time) - quickest_of_all(layers, wave, depth_km, km)).abs() <= 0.000_501
+  }
+}
+
+// Each route takes the slow wave at least 1/0.99 times as long, and each time is then rounded.
+test "in harsh ground too, the slow wave never comes first" (ground: HarshGround) {
+  (layers, depth_km) = (ground.layers(), ground.depth_km())
+  for km in ground.distances() {
+    p = rays.first_arrival(layers, :p, depth_km, km)
+    s = rays.first_arrival(layers, :s, depth_km, km)
+    expect 0 <= p <= s
+    expect F64(p) <= 0.99 * F64(s) + 0.001
+  }
 }
