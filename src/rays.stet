@@ -1,6 +1,8 @@
 // How long a wave takes to get from a source to a point on the surface, through flat layers.
 import ./model { Depth, Distance, Layer, Layers, Speed }
 
+part head_waves
+
 // Each halves the range of the sine, which is then known to about 1e-15.
 const bisection_steps = 50
 
@@ -23,8 +25,12 @@ fn speed_in(layer: Layer, wave: Wave) -> Speed {
 
 // Returns a leg for each layer that has some thickness between the two depths.
 fn legs_between(layers: [Layer], wave: Wave, upper_km: Depth, lower_km: Depth) -> List<Leg> {
+  claim identical(result, crossings(layers, wave, upper_km, lower_km, layers.size))
+
   var legs = List<Leg>()
   for i, layer in layers {
+    invariant identical(legs, crossings(layers, wave, upper_km, lower_km, i))
+
     bottom_km = if layers.get(i + 1) is some(next) { min(next.top_km, lower_km) } else { lower_km }
     height_km = bottom_km - max(layer.top_km, upper_km)
     if height_km > 0.0 { legs.push(Leg { height_km, speed: speed_in(layer, wave) }) }
@@ -42,6 +48,8 @@ fn Ray.cosine_in(self, leg: Leg) -> F64 {
 
 // Returns how far sideways the ray moves as it crosses the legs.
 fn Ray.reach_km(self, legs: [Leg]) -> F64 {
+  claim identical(result, sideways_km(legs, @sine, @at_speed))
+
   legs.sum(leg => leg.height_km * @sine_in(leg) / @cosine_in(leg))
 }
 
@@ -82,6 +90,8 @@ fn head_wave_time(
   km: Distance,
   along: Layer,
 ) -> Seconds? {
+  claim (result is not none) == allows_head_wave(layers, wave, depth_km, km, along)
+
   if along.top_km < depth_km { return none }
   down = legs_between(layers, wave, depth_km, along.top_km)
   up = legs_between(layers, wave, 0.0, along.top_km)
@@ -89,11 +99,11 @@ fn head_wave_time(
 
   // A ray that's horizontal in this layer can only cross slower ones.
   ray = Ray { sine: 1.0, at_speed: speed_in(along, wave) }
+  proof crosses_slower_layers(layers, wave, depth_km, along)
   if legs.any(leg => leg.speed >= ray.at_speed) { return none }
 
   // Nearer than this critical distance, the formula would give a time that no wave can achieve.
-  if km < ray.reach_km(legs) { return none }
-  ray.travel_time(legs, km)
+  if km >= ray.reach_km(legs) { ray.travel_time(legs, km) } else { none }
 }
 
 // Returns the time of the earliest path that the model allows.
@@ -101,12 +111,16 @@ pub fn first_arrival(layers: Layers, wave: Wave, depth_km: Depth, km: Distance) 
   // No allowed path is earlier.
   claim result <= direct_time(layers, wave, depth_km, km)
   claim every layer in layers {
-    if head_wave_time(layers, wave, depth_km, km, layer) is some(time) { result <= time }
+    if allows_head_wave(layers, wave, depth_km, km, layer) {
+      head_wave_time(layers, wave, depth_km, km, layer) is some(time) and result <= time
+    }
   }
 
   // And it's the time of one of them.
-  claim result == direct_time(layers, wave, depth_km, km)
-    or any layer in layers { head_wave_time(layers, wave, depth_km, km, layer) == result }
+  claim result == direct_time(layers, wave, depth_km, km) or any layer in layers {
+    allows_head_wave(layers, wave, depth_km, km, layer)
+      and head_wave_time(layers, wave, depth_km, km, layer) == result
+  }
 
   var earliest = direct_time(layers, wave, depth_km, km)
   for layer in layers {
