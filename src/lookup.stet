@@ -15,13 +15,34 @@ const max_reply_size = 1232
 const max_amplification = 3
 
 // Returns none for a datagram that gets no reply.
-pub fn respond(model: Model, datagram: [u8]) -> Text? {
-  room = min(max_reply_size, max_amplification * datagram.size)
-  request = json.decode_strict<Request>(datagram, accepts_non_finite: false) catch e {
-    return complain(datagram, e, room)
+pub fn respond(model: Model, datagram: [u8]) -> Text? uses nothing {
+  // The limits are written out here, so that a change to the constants can't loosen the claims.
+  spec limit = min(1232, 3 * datagram.size)
+  claim if result is some(reply) { reply.size <= limit }
+
+  // A request that can be read is sent its own reply, which is given all the room that there is.
+  claim if read_request(datagram) returns request {
+    result == json.encode(reply_to(model, request, limit))
   }
 
-  json.encode(reply_to(model, request, room))
+  room = min(max_reply_size, max_amplification * datagram.size)
+  request = read_request(datagram) catch e {
+    return checked_for_size(try complain(datagram, e, room), room)
+  }
+
+  checked_for_size(json.encode(reply_to(model, request, room)), room)
+}
+
+fn read_request(datagram: [u8]) -> Request {
+  json.decode_strict<Request>(datagram, accepts_non_finite: false)
+}
+
+// A reply is cut down to fit, but never loses its id or its first answer. Those always fit, since
+// they're little more than what the request had to spell out. If a change ever broke that, it would
+// be better to end the request than to send the reply.
+fn checked_for_size(take reply: Text, room: Int) -> Text {
+  if reply.size > room { panic("the shortest reply to a datagram fits in its room") }
+  reply
 }
 
 // Says what's wrong with a request, or if there's no room for that, just that something is.
@@ -59,6 +80,17 @@ fn reply_to(model: Model, request: Request, room: Int) -> Reply {
 
   claim if not result.answers.is_empty() { json.encode(result).size <= room }
 
+  // Stations are omitted only if the next answer doesn't fit, and asking again always gets further.
+  claim if result.status is :ok and result.omitted > 0 {
+    station = request.stations[result.answers.size]
+    outcome = outcome_at(model, epicenter, request.source.depth_km, station.position())
+    json.encode(result.with_answer(station.name, outcome)).size > room
+  }
+
+  claim if result.status is :ok and not request.stations.is_empty() {
+    not result.answers.is_empty()
+  }
+
   Request { id, source, stations } = request
   var reply = Reply { status: :ok, id, answers: [], omitted: stations.size }
   if has_duplicate_names(stations) { return Reply { ..reply, status: :duplicate_names } }
@@ -68,9 +100,13 @@ fn reply_to(model: Model, request: Request, room: Int) -> Reply {
 
   for station in stations {
     outcome = outcome_at(model, source.epicenter(), depth_km, station.position())
-    answer = Answer { name: station.name, outcome: format.Flat(outcome) }
-    longer = Reply { ..reply, answers: reply.answers + [answer], omitted: reply.omitted - 1 }
-    if json.encode(longer).size > room { break }
+    longer = reply.with_answer(station.name, outcome)
+    if json.encode(longer).size > room {
+      // With no answers at all, a client would ask again forever.
+      if reply.answers.is_empty() { panic("the first answer fits in a reply") }
+      break
+    }
+
     reply = longer
   }
 

@@ -1,3 +1,5 @@
+import sim
+import tasks
 import ./protocol { Name, Source }
 import ./samples
 
@@ -66,6 +68,69 @@ test "the first station is answered whatever its name, however tersely it's aske
   reply = respond(json.decode<Model>(slowest), datagram) else panic("a request gets a reply")
   expect reply.contains(`"gap":`) and reply.ends_with(`"omitted":0}`)
   expect reply.size <= min(1232, 3 * datagram.size)
+}
+
+// The next three tests are why the size checks never end a request. A text takes no more room in
+// a reply than it did in the request, and the rest of the shortest reply is small.
+test "no character has a shorter spelling in a request than it gets in a reply" {
+  var plain = ""
+  for code in 0..=0x10_ffff {
+    char = Char.of(u32(code)) else continue
+    if code >= 0x20 and char is not '"' | '\\' {
+      plain.push_char(char)
+      continue
+    }
+
+    expect json.decode_strict<Text>("\"{char}\"") fails _
+    has_short_escape = `"\/bfnrt`.chars.any(c => json.decode<Text>("\"\\{c}\"") == "{char}")
+    expect json.encode("{char}").size == 2 + if has_short_escape { 2 } else { 6 }
+  }
+
+  expect json.encode(plain).size == 2 + plain.size
+}
+
+test "a first answer with the widest numbers fits the room of the tersest request" {
+  name: Name = each("a", "\u{1}".repeat(64))
+  id: Name? = each(none, name)
+  widest = "-9223372036854775.807"
+  (km, time) = (json.decode<Kilometers>(widest), json.decode<rays.Seconds>(widest))
+  outcome = each(
+    Outcome.ok(Arrivals { km, p: time, s: time, gap: time }),
+    Outcome.refused(Refusal { reason: :outside_region }),
+  )
+  answers: List<Answer> = [Answer { name, outcome: format.Flat(outcome) }]
+  reply = Reply { status: :ok, id, answers, omitted: 65_535 }
+  request = tersest_request(id, [name])
+  expect json.encode(reply).size <= min(1232, 3 * request.size)
+}
+
+test "a reply with no answers fits the room of the tersest datagram that gets it" {
+  id: Name? = each(none, "a", "\u{1}".repeat(64))
+  (datagram, words) = each(
+    (tersest_request(id, []), `"refused"`),
+    (tersest_request(id, ["a", "a"]), `"duplicate_names"`),
+    ("\{\"id\":{json.encode(id)},\"source\":0}", `"invalid"`),
+    (`{"id":"source"}`, `"invalid"`),
+    (`"source"`, `"invalid"`),
+  )
+  reply = respond(samples.model(), datagram) else panic("a request gets a reply")
+  expect reply.contains(words) and reply.size <= min(1232, 3 * datagram.size)
+}
+
+// Has no spaces, and one digit for each number.
+fn tersest_request(id: Name?, names: [Name]) -> Text {
+  id_field = if id is some(text) { "\"id\":{json.quote(text)}," } else { "" }
+  stations = names.map(name => "\{\"name\":{json.quote(name)},\"lat\":0,\"lon\":0}").join(",")
+  "\{{id_field}\"source\":\{\"lat\":0,\"lon\":0,\"depth_km\":0},\"stations\":[{stations}]}"
+}
+
+test "with too little room, a request ends with no reply" {
+  sim.allow_panics(2)
+  expect checked_for_size("abc", 3) == "abc"
+  expect tasks.isolated(() => checked_for_size("abc", 2)) fails _
+
+  request = Request { id: none, source, stations: numbered_stations(1, 17.0) }
+  expect tasks.isolated(() => reply_to(samples.model(), request, 60)) fails _
 }
 
 const valid_request = samples.request("drill", `{"name":"A","lat":17,"lon":-99}`)

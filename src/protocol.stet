@@ -37,6 +37,14 @@ pub data Reply is Json {
   omitted: Size,  // how many stations have no answer, which are the last ones in the request
 }
 
+// Returns the reply with the first of its omitted stations answered.
+pub fn Reply.with_answer(self, name: Name, outcome: Outcome) -> Reply {
+  require @omitted > 0
+
+  answer = Answer { name, outcome: format.Flat(outcome) }
+  Reply { ..self, answers: @answers + [answer], omitted: @omitted - 1 }
+}
+
 // The reply to a request that can't be read. It has no counts, since its stations aren't known.
 pub data Complaint is Json { status: Text = "invalid", id: Name?, error: Text? }
 
