@@ -72,6 +72,14 @@ fn reply_to(model: Model, request: Request, room: Int) -> Reply {
     == (are_distinct(request.stations) and model.covers_source(epicenter, request.source.depth_km))
   claim if result.status is not :ok { result.answers.is_empty() }
 
+  // The reply says which request it's for, and why that was turned down.
+  claim result.id == request.id
+  claim (result.status is :duplicate_names) == not are_distinct(request.stations)
+  claim (result.status is :refused) == (result.reason is not none)
+  claim if result.reason is some(reason) {
+    model.is_true_of_source(reason, epicenter, request.source.depth_km)
+  }
+
   // An answer is the one for its own station, and never makes the reply too large.
   claim every i, answer in result.answers {
     answer.outcome.value
@@ -132,8 +140,13 @@ fn has_duplicate_names(stations: [Station]) -> Bool {
 
 fn outcome_at(model: Model, epicenter: Position, depth_km: Depth, station: Position) -> Outcome {
   claim (result is :ok(_)) == model.covers_station(epicenter, station)
+  claim if result is :refused(refusal) {
+    model.is_true_of_station(refusal.reason, epicenter, station)
+  }
+
   claim if result is :ok(arrivals) {
-    arrivals.p == rays.first_arrival(model.layers, :p, depth_km, epicenter.km_to(station))
+    arrivals.km == Kilometers.from_float(epicenter.km_to(station), :half_even)
+      and arrivals.p == rays.first_arrival(model.layers, :p, depth_km, epicenter.km_to(station))
       and arrivals.s == rays.first_arrival(model.layers, :s, depth_km, epicenter.km_to(station))
       and arrivals.gap == arrivals.s - arrivals.p
   }

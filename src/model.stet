@@ -58,6 +58,33 @@ pub spec fn Model.covers_station(self, epicenter: Position, station: Position) -
   @covers_place(station) and epicenter.km_to(station) <= @max_distance_km
 }
 
+pub spec fn Model.is_true_of_source(
+  self,
+  reason: OutOfRange,
+  epicenter: Position,
+  depth_km: F64,
+) -> Bool {
+  match reason {
+    :outside_region => not @covers_place(epicenter)
+    :above_surface => depth_km < 0.0
+    :too_deep => not depth_km <= @max_depth_km
+    :too_far => false
+  }
+}
+
+pub spec fn Model.is_true_of_station(
+  self,
+  reason: OutOfRange,
+  epicenter: Position,
+  station: Position,
+) -> Bool {
+  match reason {
+    :outside_region => not @covers_place(station)
+    :too_far => not epicenter.km_to(station) <= @max_distance_km
+    :above_surface | :too_deep => false
+  }
+}
+
 // Returns the depth of a source that's in range.
 pub fn Model.source_depth(self, epicenter: Position, depth_km: F64) -> Depth fails OutOfRange {
   claim succeeds == @covers_source(epicenter, depth_km)
