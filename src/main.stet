@@ -11,6 +11,10 @@ import tasks
 import ./lookup
 import ./model { Model }
 
+// Every datagram that's sent is one that handle_datagram's claims cover.
+claim never uses Udp except [net.listen_udp, next_datagram, handle_datagram]
+claim never uses handle_datagram except [serve]
+
 // No UDP datagram is larger, so none is dropped for its size.
 const max_request_size = 65_535
 
@@ -25,6 +29,16 @@ data Options is cli.Cli {
 data Datagram { sender: net.Peer, bytes: List<u8> }
 
 fn next_datagram(socket: net.Socket) -> tasks.Next<Datagram> {
+  // Each request takes a datagram of its own, and keeps its sender.
+  claim never uses Udp except [Udp.receive]
+  claim Udp.receive.calls.size == 1
+  claim if result is :ok(datagram) {
+    last Udp.receive returned r and r is :ok(_, sender) and sender == datagram.sender
+  }
+
+  // Nothing that arrives can stop the server, and nor can a report that a reply was undeliverable.
+  claim if result is :done { last Udp.receive returned :closed | :canceled | :malformed }
+
   var bytes = List<u8>()
   match Udp.receive(socket, edit bytes, max_request_size) {
     :ok(_, sender) => :ok(Datagram { sender, bytes })
@@ -34,6 +48,20 @@ fn next_datagram(socket: net.Socket) -> tasks.Next<Datagram> {
 }
 
 fn handle_datagram(socket: net.Socket, model: Model, datagram: Datagram) {
+  // The sender gets at most one datagram, which is small, and nobody else gets anything.
+  claim never uses Udp except [Udp.reply]
+  claim Udp.reply.calls.size <= 1
+  claim before Udp.reply(_, to, bytes) {
+    to == datagram.sender and bytes.size <= 1232 and bytes.size <= 3 * datagram.bytes.size
+  }
+
+  // It's the reply to this request, which depends on nothing else but the model.
+  claim before Udp.reply(_, _, bytes) {
+    lookup.respond(model, datagram.bytes) is some(text) and bytes == text.bytes
+  }
+
+  claim if lookup.respond(model, datagram.bytes) is not none { Udp.reply called }
+
   reply = lookup.respond(model, datagram.bytes) else return
 
   // A reply that can't be sent is like one that's lost on the way: the client asks again.
@@ -47,7 +75,11 @@ fn serve(socket: net.Socket, model: Model) -> Bool {
     max_tasks: max_requests_at_once,
     limits: tasks.request_limits,
     () => next_datagram(socket),
-    datagram => handle_datagram(socket, model, datagram),
+    datagram => {
+      claim Udp.reply.calls.size <= 1
+
+      handle_datagram(socket, model, datagram)
+    },
   )
   tasks.is_canceled()
 }
