@@ -1,4 +1,5 @@
 // These tests run the real main on a simulated network and clock.
+import sim
 import tasks
 import server/scenarios { checkpoint, send_sigterm, udp_connect_to, write_bytes }
 import ./samples { request }
@@ -7,13 +8,10 @@ with scenarios
 
 const near = `{"name":"A","lat":17,"lon":-99}`
 
+const flags: List<Text> = ["--listen", "127.0.0.1:8090", "--model", "model.json"]
+
 fn with_server(scenario: fn()) {
-  scenarios.run(
-    main,
-    settings: ["--listen", "127.0.0.1:8090", "--model", "model.json"],
-    files: [("model.json", samples.model_json)],
-    scenario,
-  )
+  scenarios.run(main, settings: flags, files: [("model.json", samples.model_json)], scenario)
 }
 
 // Sends a datagram, and returns the reply, which is empty if none comes.
@@ -66,6 +64,67 @@ test "clients that ask at once get the replies that they would get alone" {
     expect alone.all(reply => reply.contains(`"gap":`))
     together = simulate(only: [], () => tasks.map_index(4, i => ask("client-{i}", requests[i])))
     expect together == alone
+  })
+}
+
+// No known request causes a panic, so this plants one in those with the id "poison".
+type PoisonedUdp {}
+
+PoisonedUdp is Udp {
+  forward listen,
+    connect,
+    connect_public,
+    write,
+    write_all,
+    send,
+    send_public,
+    receive,
+    receive_now,
+    reply_all,
+    close
+
+  fn reply(self, socket: net.Socket, to: net.Peer, bytes: [u8]) -> Udp.reply {
+    if bytes.contains(`"poison"`) { panic("a planted bug") }
+    Udp.reply(socket, to, bytes)
+  }
+}
+
+fn poisoned_main() -> u8 {
+  with Udp = PoisonedUdp {} { main() }
+}
+
+fn with_poisoned_server(scenario: fn()) {
+  scenarios.run(
+    poisoned_main,
+    settings: flags,
+    files: [("model.json", samples.model_json)],
+    scenario,
+  )
+}
+
+test "the server carries on after more panics than it has workers" {
+  panics = max_requests_at_once + 1
+  sim.allow_panics(panics)
+  with_poisoned_server(() => {
+    since = checkpoint()
+    expected = ask("client", request("drill", near))
+    expect expected.contains(`"gap":`)
+    for _ in 0..panics {
+      expect ask("stranger", request("poison", near)) == ""
+      expect ask("client", request("drill", near)) == expected
+    }
+
+    expect sim.panic_count() == panics and since.exit_codes() == []
+  })
+}
+
+test "a panic doesn't touch the requests that are being answered beside it" {
+  sim.allow_panics(1)
+  with_poisoned_server(() => {
+    ids = ["before", "poison", "after"]
+    expected = ids.map(id => if id == "poison" { "" } else { ask("alone", request(id, near)) })
+    expect simulate(only: [], () => tasks.map(ids, id => ask(id, request(id, near)))) == expected
+    expect expected.count(reply => reply.contains(`"gap":`)) == 2 and sim.panic_count() == 1
   })
 }
 
