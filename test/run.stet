@@ -47,6 +47,20 @@ fn check_reply(socket: net.Socket, id: Str, station_count: Int) {
   if reply.at("answers").item(0).at("gap").float() <= 0.0 { panic("the gap is wrong") }
 }
 
+// These rest on the real stack and the real network, which tells the server about a closed port.
+fn check_outlasts_strangers(port: net.Port) {
+  client = connect(port)
+  nested = request("nested", 0).replace("[]", "[".repeat(32_000) + "]".repeat(32_000))
+  datagrams: List<Text> = ["", nested, nested.first_bytes(32_000), request("gone", 3)]
+  for datagram in datagrams {
+    stranger = connect(port)
+    send(stranger, datagram)
+    Udp.close(stranger)
+    send(client, request("after", 3))
+    check_reply(client, "after", 3)
+  }
+}
+
 fn check_refuses_to_start(port: net.Port) {
   server = start_server(port)
   if Exec.stream(server, :output)?.next() is not none { panic("the server started") }
@@ -67,6 +81,8 @@ fn main() {
   clients = List.filled_by(100, _ => connect(port))
   for i, client in clients { send(client, request("{i}", 3)) }
   for i, client in clients { check_reply(client, "{i}", 3) }
+
+  check_outlasts_strangers(port)
 
   crowded = request("largest", 1870)
   send(clients[0], crowded + " ".repeat(largest_datagram - crowded.size))
