@@ -9,6 +9,8 @@
 - **What is the model's range?** Taken as a box of latitudes and longitudes, a greatest depth, and a
   greatest distance from the epicenter to a station, all given in the model's file.
 - **Do stations have a height?** Taken as no: they all stand on the model's surface.
+- **Does the server have to withstand a flood of requests?** Taken as no. It has no limit on a
+  sender's pace, so a flood can't change an answer (rule 5), but can delay it or crowd it out.
 
 ## Rules that must always hold
 1. The time that I'm given is the earliest of the paths that the model allows at that distance.
