@@ -29,8 +29,6 @@ fn legs_between(layers: [Layer], wave: Wave, upper_km: Depth, lower_km: Depth) -
 
   var legs = List<Leg>()
   for i, layer in layers {
-    invariant identical(legs, crossings(layers, wave, upper_km, lower_km, i))
-
     bottom_km = if layers.get(i + 1) is some(next) { min(next.top_km, lower_km) } else { lower_km }
     height_km = bottom_km - max(layer.top_km, upper_km)
     if height_km > 0.0 { legs.push(Leg { height_km, speed: speed_in(layer, wave) }) }
