@@ -148,6 +148,15 @@ test "a request that can't be read is told why" {
   expect reply_after("drill", "a".repeat(65)).starts_with(`{"status":"invalid","error":`)
 }
 
+test "a complaint names the field that's at fault" {
+  (from, to, path) = each(
+    (`"A"`, `"A","elevation":2240`, "stations[0].elevation"),
+    (`"drill"`, `"drill","magnitude":7`, "magnitude"),
+    (`"A"`, `"\ud83c"`, "stations[0].name"),
+  )
+  expect json.parse(reply_after(from, to)).at("error").text().starts_with("\"{path}\": ")
+}
+
 test "a number or a name that can't be used makes a request invalid" {
   (from, to) = each(
     (`:12`, `:1e999`),
