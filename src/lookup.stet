@@ -49,7 +49,7 @@ fn checked_for_size(take reply: Text, room: Int) -> Text {
 fn complain(datagram: [u8], error: json.Error, room: Int) -> Text? {
   if not protocol.looks_like_request(datagram) { return none }
   id = readable_id(datagram)
-  explained = json.encode(Complaint { id, error: "{error}" })
+  explained = json.encode(Complaint { id, error: error.public_message() })
   if explained.size <= room { explained } else { json.encode(Complaint { id, error: none }) }
 }
 
