@@ -168,6 +168,15 @@ test "a number or a name that can't be used makes a request invalid" {
   expect reply_after(from, to).starts_with(`{"status":"invalid","id":"drill","error":`)
 }
 
+test "a request that repeats a field is told so under its own id" {
+  expect reply_after(`"lat":17`, `"lat":17,"lat":18`)
+    == `{"status":"invalid","id":"drill","error":"\"stations[0].lat\": appears twice"}`
+}
+
+test "an id that was cut inside an emoji doesn't come back as another id" {
+  expect reply_after("drill", `drill\ud83c`).starts_with(`{"status":"invalid","error":`)
+}
+
 test "a complaint leaves out an explanation that doesn't fit" {
   expect respond(samples.model(), `"source"`) == `{"status":"invalid"}`
 }
