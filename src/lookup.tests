@@ -177,6 +177,47 @@ test "an id that was cut inside an emoji doesn't come back as another id" {
   expect reply_after("drill", `drill\ud83c`).starts_with(`{"status":"invalid","error":`)
 }
 
+// Each of these changes spoils a request, but leaves it JSON.
+table Flaw          | from: Str    | to: Str {
+  missing_field     | `"lat":17,`  | ""
+  unknown_field     | `"A"`        | `"A","elevation":2240`
+  id_in_station     | `"A"`        | `"A","id":"other"`
+  repeated_field    | `"lat":17`   | `"lat":17,"lat":18`
+  repeated_stations | `"stations"` | `"stations":[],"stations"`
+  wrong_type        | `:17`        | `:null`
+  huge_number       | `:17`        | `:1e999`
+  empty_name        | `"A"`        | `""`
+  cut_name          | `"A"`        | `"\ud83c"`
+}
+
+test "whatever spoils a request's JSON, the complaint has its id, and never another" (
+  id: Name,
+  is_id_last: Bool,
+) {
+  flaw = each(Flaw.all)
+  fields = valid_request.trim_prefix(`{"id":"drill",`).trim_suffix("}").replace(flaw.from, flaw.to)
+  spellings: List<(Text, Name?)> = [
+    (json.quote(id), id),
+    (`"\ufffd\ud83c\udf0e"`, "\u{fffd}\u{1f30e}"),
+    (`"\udf0e` + json.quote(id)[1..], none),
+    ("[{json.quote(id)}]", none),
+    ("7", none),
+  ]
+  for (spelling, expected) in spellings {
+    id_field = `"id":` + spelling
+    datagram = if is_id_last { "\{{fields},{id_field}}" } else { "\{{id_field},{fields}}" }
+    reply = respond(samples.model(), datagram) else panic("a request gets a reply")
+    complaint = json.decode_strict<Complaint>(reply)
+    expect complaint.status == "invalid" and complaint.id == expected
+  }
+}
+
+test "a complaint has the request's id, however deeply the rest is nested" {
+  depth = each(1, 100, 30_000)
+  expect reply_after(`"A"`, "[".repeat(depth) + "]".repeat(depth))
+    .starts_with(`{"status":"invalid","id":"drill",`)
+}
+
 test "a complaint leaves out an explanation that doesn't fit" {
   expect respond(samples.model(), `"source"`) == `{"status":"invalid"}`
 }
