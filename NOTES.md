@@ -27,6 +27,7 @@
 - A datagram that can't be read gets no reply unless it has `"source"` or `"stations"` in it. Nor
   does one of the server's own replies.
 - A field that the protocol or the model's format doesn't have is an error, and isn't skipped.
+- So is a field that's given twice. If that's the `id`, the `invalid` reply has the last one.
 - Names are compared byte for byte, so `CDMX` and `cdmx` are two stations.
 - A request with both a duplicate name and a source out of range is told `duplicate_names`.
 - Distances are measured on a sphere with a radius of 6,371 km, and then laid flat.

@@ -53,8 +53,10 @@ fn complain(datagram: [u8], error: json.Error, room: Int) -> Text? {
   if explained.size <= room { explained } else { json.encode(Complaint { id, error: none }) }
 }
 
+// The id has to be one that a good request could have, but the rest may be any JSON.
 fn readable_id(datagram: [u8]) -> Name? {
-  json.parse(datagram).at("id").decode<Name>() catch _ { return none }
+  any_json = json.Options { allow_duplicates: true, keep_deeper_raw: true }
+  json.parse_with(datagram, any_json).at("id").decode_strict<Name>() catch _ { return none }
 }
 
 // Answers the stations in order, for as long as the reply fits in `room` bytes.
