@@ -67,6 +67,42 @@ fn check_refuses_to_start(port: net.Port) {
   if Exec.wait(server) is not :exited(2) { panic("the exit code is wrong") }
 }
 
+// The costliest ground for `request`: each layer under the source carries a head wave to each
+// station.
+fn fine_model(layer_count: Int) -> Text {
+  layers = List.filled_by(layer_count, i => {
+    if i == 0 { return `{"top_km":0,"p_km_s":2,"s_km_s":1}` }
+    speed = 5.0 + 3.0 * F64(i) / F64(layer_count)
+    "\{\"top_km\":{20.0 + F64(i) / 100_000.0},\"p_km_s\":{speed},\"s_km_s\":{speed / 2.0}}"
+  })
+
+  `{"region":{"south":14,"north":22,"west":-106,"east":-92},`
+    + `"max_depth_km":150,"max_distance_km":600,"layers":[`
+    + layers.join(",")
+    + "]}"
+}
+
+// A model may be refused at the start, but a server that starts has to answer. Returns whether it
+// started.
+fn check_answers_if_started(port: net.Port, layer_count: Int) -> Bool {
+  io.save("model.json", fine_model(layer_count))
+  server = start_server(port)
+  if Exec.stream(server, :output)?.next() is none {
+    if Exec.wait(server) is not :exited(2) { panic("the exit code is wrong") }
+    return false
+  }
+
+  client = connect(port)
+  send(client, request("fine", 20))
+  check_reply(client, "fine", 20)
+  check_stops(server)
+  true
+}
+
+fn check_stops(server: exec.Child) {
+  if exec.stop(server, :term, 10s) is not :exited(0) { panic("the server didn't stop cleanly") }
+}
+
 fn main() {
   port = settings.port("PORT") else panic("PORT isn't set")
   check_refuses_to_start(port)  // There's no model yet.
@@ -87,6 +123,7 @@ fn main() {
   crowded = request("largest", 1870)
   send(clients[0], crowded + " ".repeat(largest_datagram - crowded.size))
   check_reply(clients[0], "largest", 1870)
+  check_stops(server)
 
-  if exec.stop(server, :term, 10s) is not :exited(0) { panic("the server didn't stop cleanly") }
+  _ = check_answers_if_started(port, 15_000)
 }
