@@ -99,6 +99,12 @@ fn check_answers_if_started(port: net.Port, layer_count: Int) -> Bool {
   true
 }
 
+fn check_ever_finer_models(port: net.Port) {
+  var layer_count = 125
+  while check_answers_if_started(port, layer_count) { layer_count *= 2 }
+  if layer_count <= 2000 { panic("a model that can be served was refused") }
+}
+
 fn check_stops(server: exec.Child) {
   if exec.stop(server, :term, 10s) is not :exited(0) { panic("the server didn't stop cleanly") }
 }
@@ -125,5 +131,6 @@ fn main() {
   check_reply(clients[0], "largest", 1870)
   check_stops(server)
 
+  check_ever_finer_models(port)
   _ = check_answers_if_started(port, 15_000)
 }
