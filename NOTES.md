@@ -8,6 +8,8 @@
   reply's one datagram. The omitted stations are the last ones, so a client can ask for them again.
 - **What is the model's range?** Taken as a box of latitudes and longitudes, a greatest depth, and a
   greatest distance from the epicenter to a station, all given in the model's file.
+- **How many layers may a model have?** The spec gives no limit. Taken as 2,000, since a request's
+  work grows with the square of their number. Many more would need a faster way to time head waves.
 - **Do stations have a height?** Taken as no: they all stand on the model's surface.
 - **Does the server have to withstand a flood of requests?** Taken as no. It has no limit on a
   sender's pace, so a flood can't change an answer (rule 5), but can delay it or crowd it out.

@@ -34,6 +34,13 @@ test "a layer may be slower than the one above it" {
   expect complaint(`"p_km_s": 10, "s_km_s": 5`, `"p_km_s": 4, "s_km_s": 2`) == "accepted"
 }
 
+test "a model may have 2000 layers, but no more" {
+  (count, verdict) = each((2000, "accepted"), (2001, "at most 2000"), (15_000, "at most 2000"))
+  deeper =
+    List.filled_by(count - 2, i => `,{"p_km_s": 10, "s_km_s": 5, "top_km": ` + "{301 + i}e-1}")
+  expect complaint("]", deeper.join("") + "]").contains(verdict)
+}
+
 test "the edges of the range are inside it" {
   model = samples.model()
   corner = Position { lat: each(14.0, 22.0), lon: each(-106.0, -92.0) }

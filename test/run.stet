@@ -132,5 +132,4 @@ fn main() {
   check_stops(server)
 
   check_ever_finer_models(port)
-  _ = check_answers_if_started(port, 15_000)
 }
