@@ -36,8 +36,13 @@ fn next_datagram(socket: net.Socket) -> tasks.Next<Datagram> {
     last Udp.receive returned r and r is :ok(_, sender) and sender == datagram.sender
   }
 
+  // No datagram is passed over. The largest, which comes over IPv6, has 65,527 bytes.
+  claim before Udp.receive(_, _, max_bytes) { max_bytes >= 65_527 }
+  claim if last Udp.receive returned :ok(_, _) { result is :ok(_) }
+
   // Nothing that arrives can stop the server, and nor can a report that a reply was undeliverable.
-  claim if result is :done { last Udp.receive returned :closed | :canceled | :malformed }
+  // But it doesn't go on reading a socket that has failed.
+  claim (result is :done) == (last Udp.receive returned :closed | :canceled | :malformed)
 
   var bytes = List<u8>()
   match Udp.receive(socket, edit bytes, max_request_size) {

@@ -128,6 +128,40 @@ test "a panic doesn't touch the requests that are being answered beside it" {
   })
 }
 
+// A socket that fails when it's sent the word "break".
+type BrittleUdp {}
+
+BrittleUdp is Udp {
+  forward listen,
+    connect,
+    connect_public,
+    write,
+    write_all,
+    send,
+    send_public,
+    receive_now,
+    reply,
+    reply_all,
+    close
+
+  fn receive(self, socket: net.Socket, edit into: List<u8>, max_bytes: Int) -> Udp.receive {
+    received = Udp.receive(socket, edit into, max_bytes)
+    if into.contains("break") { :closed } else { received }
+  }
+}
+
+fn brittle_main() -> u8 {
+  with Udp = BrittleUdp {} { main() }
+}
+
+test "the server exits with 1 if its socket fails" {
+  scenarios.run(brittle_main, settings: flags, files: [("model.json", samples.model_json)], () => {
+    since = checkpoint()
+    expect ask("client", "break") == ""
+    expect since.exit_codes() == [1]
+  })
+}
+
 test "the server stops at once when it's told to" {
   with_server(() => {
     since = checkpoint()
