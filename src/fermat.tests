@@ -2,7 +2,7 @@
 // the quickest route. It has no Snell's law, critical distance or rule about which layers carry a
 // head wave, and shares no code with src/rays.stet.
 import ./model { Layer, Layers }
-import ./rays { Wave }
+import ./rays { Paths, Wave }
 
 // A straight piece of a route.
 data Segment { height: F64, width: F64 = 0.0, speed: F64 }
@@ -92,7 +92,7 @@ test "the first arrival is the quickest route, to the nearest millisecond" (
 ) {
   layers = layers_of(stack[..count])
   for km in [0.0, 3.0, 10.0, 30.0, 100.0, F64(meters) / 1000.0] {
-    time = rays.first_arrival(layers, wave, F64(depth), km)
+    time = Paths(layers, wave, F64(depth)).first_arrival(km)
     expect (F64(time) - quickest_of_all(layers, wave, F64(depth), km)).abs() <= 0.000_501
   }
 }
@@ -104,11 +104,11 @@ test "the slow wave never comes first, and neither comes sooner to a station far
 ) {
   layers = layers_of(stack)
   km = F64(meters) / 1000.0
-  p = rays.first_arrival(layers, :p, F64(depth), km)
-  s = rays.first_arrival(layers, :s, F64(depth), km)
+  p = Paths(layers, :p, F64(depth)).first_arrival(km)
+  s = Paths(layers, :s, F64(depth)).first_arrival(km)
   expect 0 <= p <= s
-  expect p <= rays.first_arrival(layers, :p, F64(depth), km + 1.0)
-  expect s <= rays.first_arrival(layers, :s, F64(depth), km + 1.0)
+  expect p <= Paths(layers, :p, F64(depth)).first_arrival(km + 1.0)
+  expect s <= Paths(layers, :s, F64(depth)).first_arrival(km + 1.0)
 }
 
 // Harsh ground has what a model may hold but round numbers never show: layers as thin as a float
@@ -197,7 +197,7 @@ test "in harsh ground too, the first arrival is the quickest route" (
 ) {
   (layers, depth_km) = (ground.layers(), ground.depth_km())
   for km in ground.distances() {
-    time = rays.first_arrival(layers, wave, depth_km, km)
+    time = Paths(layers, wave, depth_km).first_arrival(km)
     expect (F64(time) - quickest_of_all(layers, wave, depth_km, km)).abs() <= 0.000_501
   }
 }
@@ -206,8 +206,8 @@ test "in harsh ground too, the first arrival is the quickest route" (
 test "in harsh ground too, the slow wave never comes first" (ground: HarshGround) {
   (layers, depth_km) = (ground.layers(), ground.depth_km())
   for km in ground.distances() {
-    p = rays.first_arrival(layers, :p, depth_km, km)
-    s = rays.first_arrival(layers, :s, depth_km, km)
+    p = Paths(layers, :p, depth_km).first_arrival(km)
+    s = Paths(layers, :s, depth_km).first_arrival(km)
     expect 0 <= p <= s
     expect F64(p) <= 0.99 * F64(s) + 0.001
   }

@@ -6,7 +6,7 @@ import ./model { Depth, Model }
 import ./protocol {
   Answer, Arrivals, Complaint, Kilometers, Name, Outcome, Refusal, Reply, Request, Station,
 }
-import ./rays
+import ./rays { Paths }
 
 // This much crosses any IPv6 path, and most others, without being split into fragments.
 const max_reply_size = 1232
@@ -84,8 +84,8 @@ fn reply_to(model: Model, request: Request, room: Int) -> Reply {
 
   // An answer is the one for its own station, and never makes the reply too large.
   claim every i, answer in result.answers {
-    answer.outcome.value
-      == outcome_at(model, epicenter, request.source.depth_km, request.stations[i].position())
+    waves = waves_to(model, epicenter, request.source.depth_km, request.stations)
+    answer.outcome.value == outcome_at(model, epicenter, waves, request.stations[i].position())
   }
 
   claim if not result.answers.is_empty() { json.encode(result).size <= room }
@@ -93,7 +93,8 @@ fn reply_to(model: Model, request: Request, room: Int) -> Reply {
   // Stations are omitted only if the next answer doesn't fit, and asking again always gets further.
   claim if result.status is :ok and result.omitted > 0 {
     station = request.stations[result.answers.size]
-    outcome = outcome_at(model, epicenter, request.source.depth_km, station.position())
+    waves = waves_to(model, epicenter, request.source.depth_km, request.stations)
+    outcome = outcome_at(model, epicenter, waves, station.position())
     json.encode(result.with_answer(station.name, outcome)).size > room
   }
 
@@ -108,8 +109,9 @@ fn reply_to(model: Model, request: Request, room: Int) -> Reply {
     return Reply { ..reply, status: :refused, reason }
   }
 
+  waves = waves_to(model, source.epicenter(), depth_km, stations)
   for station in stations {
-    outcome = outcome_at(model, source.epicenter(), depth_km, station.position())
+    outcome = outcome_at(model, source.epicenter(), waves, station.position())
     longer = reply.with_answer(station.name, outcome)
     if json.encode(longer).size > room {
       // With no answers at all, a client would ask again forever.
@@ -140,16 +142,36 @@ fn has_duplicate_names(stations: [Station]) -> Bool {
   false
 }
 
-fn outcome_at(model: Model, epicenter: Position, depth_km: Depth, station: Position) -> Outcome {
+data Waves { p: Paths, s: Paths }
+
+// Finding the paths is most of a request's work, so this returns none if no station needs them.
+fn waves_to(model: Model, epicenter: Position, depth_km: Depth, stations: [Station]) -> Waves? {
+  claim (result is not none)
+    == any station in stations { model.covers_station(epicenter, station.position()) }
+  claim if result is some(waves) {
+    identical(waves.p, Paths(model.layers, :p, depth_km))
+      and identical(waves.s, Paths(model.layers, :s, depth_km))
+  }
+
+  for station in stations {
+    _ = model.station_distance(epicenter, station.position()) catch _ { continue }
+    return Waves { p: Paths(model.layers, :p, depth_km), s: Paths(model.layers, :s, depth_km) }
+  }
+
+  none
+}
+
+fn outcome_at(model: Model, epicenter: Position, waves: Waves?, station: Position) -> Outcome {
   claim (result is :ok(_)) == model.covers_station(epicenter, station)
   claim if result is :refused(refusal) {
     model.is_true_of_station(refusal.reason, epicenter, station)
   }
 
   claim if result is :ok(arrivals) {
-    arrivals.km == Kilometers.from_float(epicenter.km_to(station), :half_even)
-      and arrivals.p == rays.first_arrival(model.layers, :p, depth_km, epicenter.km_to(station))
-      and arrivals.s == rays.first_arrival(model.layers, :s, depth_km, epicenter.km_to(station))
+    waves is some(paths)
+      and arrivals.km == Kilometers.from_float(epicenter.km_to(station), :half_even)
+      and arrivals.p == paths.p.first_arrival(epicenter.km_to(station))
+      and arrivals.s == paths.s.first_arrival(epicenter.km_to(station))
       and arrivals.gap == arrivals.s - arrivals.p
   }
 
@@ -158,7 +180,8 @@ fn outcome_at(model: Model, epicenter: Position, depth_km: Depth, station: Posit
   }
 
   km = Kilometers.from_float(distance, :half_even) else panic("a distance on Earth is finite")
-  p = rays.first_arrival(model.layers, :p, depth_km, distance)
-  s = rays.first_arrival(model.layers, :s, depth_km, distance)
+  paths = waves else panic("the paths are found if any station is in range")
+  p = paths.p.first_arrival(distance)
+  s = paths.s.first_arrival(distance)
   :ok(Arrivals { km, p, s, gap: s - p })
 }

@@ -16,6 +16,18 @@ data Leg { height_km: F64, speed: Speed }
 // rock that it's in. So its sine at one speed gives its direction in every layer.
 data Ray { sine: F64, at_speed: Speed }
 
+// A path that drops to the top of a layer, runs along it and climbs to the surface. It reaches only
+// the places that are at its critical distance or beyond.
+data HeadWave { ray: Ray, critical_km: F64, crossing_s: F64 }
+
+// The paths that one wave can take from a source. The work of finding them grows with the square of
+// the number of layers, so a request does it once, and not for each place.
+pub type Paths { layers: Layers, wave: Wave, depth_km: Depth, head_waves: List<HeadWave?> }
+  claim @head_waves.size == @layers.size
+  claim every i, layer in @layers {
+    identical(@head_waves[i], head_wave_along(@layers, @wave, @depth_km, layer))
+  }
+
 fn speed_in(layer: Layer, wave: Wave) -> Speed {
   match wave {
     :p => layer.p_km_s
@@ -51,13 +63,17 @@ fn Ray.reach_km(self, legs: [Leg]) -> F64 {
   legs.sum(leg => leg.height_km * @sine_in(leg) / @cosine_in(leg))
 }
 
+// Returns the part of the ray's time that's due to crossing the legs.
+fn Ray.crossing_s(self, legs: [Leg]) -> F64 {
+  legs.sum(leg => leg.height_km * @cosine_in(leg) / leg.speed)
+}
+
 // Adds the time that's due to moving sideways to the time that's due to crossing the legs. Unlike a
 // sum of each leg's length over its speed, this stays accurate for a ray that's almost horizontal,
 // where the smallest change of the sine moves the reach a long way.
-fn Ray.travel_time(self, legs: [Leg], km: Distance) -> Seconds {
+fn Ray.travel_time(self, crossing_s: F64, km: Distance) -> Seconds {
   sideways = km * @sine / @at_speed
-  crossing = legs.sum(leg => leg.height_km * @cosine_in(leg) / leg.speed)
-  Seconds.from_float(sideways + crossing, :half_even)
+  Seconds.from_float(sideways + crossing_s, :half_even)
     else panic("the ranges of depths, distances and speeds keep a time small")
 }
 
@@ -66,7 +82,7 @@ fn direct_time(layers: Layers, wave: Wave, depth_km: Depth, km: Distance) -> Sec
   legs = legs_between(layers, wave, 0.0, depth_km)
   fastest = legs.max_by(leg => leg.speed) else {
     // The source is at the surface, so the ray runs along it.
-    return Ray { sine: 1.0, at_speed: speed_in(layers[0], wave) }.travel_time([], km)
+    return Ray { sine: 1.0, at_speed: speed_in(layers[0], wave) }.travel_time(0.0, km)
   }
 
   // The reach grows from 0 without limit, as the sine in the fastest layer goes from 0 to 1.
@@ -76,19 +92,17 @@ fn direct_time(layers: Layers, wave: Wave, depth_km: Depth, km: Distance) -> Sec
     if ray.reach_km(legs) <= km { low = ray.sine } else { high = ray.sine }
   }
 
-  Ray { sine: low, at_speed: fastest.speed }.travel_time(legs, km)
+  ray = Ray { sine: low, at_speed: fastest.speed }
+  ray.travel_time(ray.crossing_s(legs), km)
 }
 
-// Returns the time of the head wave, which drops to the top of a layer, runs along it and climbs to
-// the station. Returns none if the model doesn't allow that path.
-fn head_wave_time(
-  layers: Layers,
-  wave: Wave,
-  depth_km: Depth,
-  km: Distance,
-  along: Layer,
-) -> Seconds? {
-  claim (result is not none) == allows_head_wave(layers, wave, depth_km, km, along)
+// Returns none if the model allows no head wave along this layer, at any distance.
+fn head_wave_along(layers: Layers, wave: Wave, depth_km: Depth, along: Layer) -> HeadWave? {
+  claim (result is not none)
+    == (depth_km <= along.top_km and is_faster_than_all_above(layers, wave, along))
+  claim if result is some(path) {
+    identical(path.critical_km, critical_km(layers, wave, depth_km, along))
+  }
 
   if along.top_km < depth_km { return none }
   down = legs_between(layers, wave, depth_km, along.top_km)
@@ -100,31 +114,45 @@ fn head_wave_time(
   proof crosses_slower_layers(layers, wave, depth_km, along)
   if legs.any(leg => leg.speed >= ray.at_speed) { return none }
 
-  // Nearer than this critical distance, the formula would give a time that no wave can achieve.
-  if km >= ray.reach_km(legs) { ray.travel_time(legs, km) } else { none }
+  HeadWave { ray, critical_km: ray.reach_km(legs), crossing_s: ray.crossing_s(legs) }
+}
+
+pub fn Paths.new(layers: Layers, wave: Wave, depth_km: Depth) -> Paths {
+  claim identical((result.layers, result.wave, result.depth_km), (layers, wave, depth_km))
+
+  head_waves = layers.map(layer => head_wave_along(layers, wave, depth_km, layer))
+  Paths { layers, wave, depth_km, head_waves }
+}
+
+// Returns the time of the head wave along one layer, or none if the model doesn't allow that path.
+fn Paths.head_wave_time(self, along: Size, km: Distance) -> Seconds? {
+  require along < @layers.size
+  claim (result is not none) == allows_head_wave(@layers, @wave, @depth_km, km, @layers[along])
+
+  path = try @head_waves[along]
+
+  // Nearer than the critical distance, the formula would give a time that no wave can achieve.
+  if km >= path.critical_km { path.ray.travel_time(path.crossing_s, km) } else { none }
 }
 
 // Returns the time of the earliest path that the model allows.
-pub fn first_arrival(layers: Layers, wave: Wave, depth_km: Depth, km: Distance) -> Seconds {
+pub fn Paths.first_arrival(self, km: Distance) -> Seconds {
   // No allowed path is earlier.
-  claim result <= direct_time(layers, wave, depth_km, km)
-  claim every layer in layers {
-    if allows_head_wave(layers, wave, depth_km, km, layer) {
-      head_wave_time(layers, wave, depth_km, km, layer) is some(time) and result <= time
+  claim result <= direct_time(@layers, @wave, @depth_km, km)
+  claim every i, layer in @layers {
+    if allows_head_wave(@layers, @wave, @depth_km, km, layer) {
+      @head_wave_time(i, km) is some(time) and result <= time
     }
   }
 
   // And it's the time of one of them.
-  claim result == direct_time(layers, wave, depth_km, km) or any layer in layers {
-    allows_head_wave(layers, wave, depth_km, km, layer)
-      and head_wave_time(layers, wave, depth_km, km, layer) == result
+  claim result == direct_time(@layers, @wave, @depth_km, km) or any i, layer in @layers {
+    allows_head_wave(@layers, @wave, @depth_km, km, layer) and @head_wave_time(i, km) == result
   }
 
-  var earliest = direct_time(layers, wave, depth_km, km)
-  for layer in layers {
-    if head_wave_time(layers, wave, depth_km, km, layer) is some(time) {
-      earliest = min(earliest, time)
-    }
+  var earliest = direct_time(@layers, @wave, @depth_km, km)
+  for i in 0..@layers.size {
+    if @head_wave_time(i, km) is some(time) { earliest = min(earliest, time) }
   }
 
   earliest

@@ -36,27 +36,27 @@ test "a ray from just inside a fast layer skims its top" {
 // arrives after km / 10 + 6.4 seconds.
 test "the head wave starts at its critical distance, and later overtakes the direct one" {
   layers = samples.model().layers
-  expect head_wave_time(layers, :p, 12.0, 35.99, layers[1]) is none
-  expect head_wave_time(layers, :p, 12.0, 36.01, layers[1]) == 10.001
-  expect first_arrival(layers, :p, 12.0, 90.0) == 15.133
-  expect first_arrival(layers, :p, 12.0, 100.0) == 16.4
-  expect first_arrival(layers, :s, 12.0, 100.0) == 32.8
+  expect Paths(layers, :p, 12.0).head_wave_time(1, 35.99) is none
+  expect Paths(layers, :p, 12.0).head_wave_time(1, 36.01) == 10.001
+  expect Paths(layers, :p, 12.0).first_arrival(90.0) == 15.133
+  expect Paths(layers, :p, 12.0).first_arrival(100.0) == 16.4
+  expect Paths(layers, :s, 12.0).first_arrival(100.0) == 32.8
 }
 
 // The head wave's formula would say 4 s, which is sooner than a wave can rise through the crust.
 test "a head wave doesn't count before its critical distance" {
-  expect first_arrival(samples.model().layers, :p, 30.0, 0.0) == 5.0
+  expect Paths(samples.model().layers, :p, 30.0).first_arrival(0.0) == 5.0
 }
 
 test "the time doesn't jump as the source crosses a boundary" {
   depth_km: Depth = each(29.999_999, 30.0, 30.000_001)
-  expect first_arrival(samples.model().layers, :p, depth_km, 600.0) == 64.0
+  expect Paths(samples.model().layers, :p, depth_km).first_arrival(600.0) == 64.0
 }
 
 test "no head wave runs along a layer unless it's faster than all those above" {
   layers = ground([(0.0, 6.0), (10.0, 4.0), (20.0, each(5.0, 6.0))])
-  expect head_wave_time(layers, :p, each(5.0, 15.0), 600.0, layers[2]) is none
-  expect head_wave_time(layers, :p, 5.0, 600.0, layers[1]) is none
+  expect Paths(layers, :p, each(5.0, 15.0)).head_wave_time(2, 600.0) is none
+  expect Paths(layers, :p, 5.0).head_wave_time(1, 600.0) is none
 }
 
 test "the two waves can take different paths" {
@@ -64,6 +64,6 @@ test "the two waves can take different paths" {
     Layer { top_km: 0.0, p_km_s: 6.0, s_km_s: 3.0 },
     Layer { top_km: 30.0, p_km_s: 10.0, s_km_s: 2.0 },
   ]
-  expect first_arrival(layers, :p, 0.0, 600.0) == 68.0
-  expect first_arrival(layers, :s, 0.0, 600.0) == 200.0
+  expect Paths(layers, :p, 0.0).first_arrival(600.0) == 68.0
+  expect Paths(layers, :s, 0.0).first_arrival(600.0) == 200.0
 }
