@@ -3,7 +3,7 @@ import format
 import json { Json }
 import ./earth { Position }
 import ./model { OutOfRange }
-import ./rays { Seconds }
+import ./rays { Seconds, Wave }
 
 pub type Name = Text where 1 <= it.size <= 64
 pub type Kilometers = Decimal(3)
@@ -11,11 +11,45 @@ pub type Kilometers = Decimal(3)
 pub data Source { lat: F64, lon: F64, depth_km: F64 }
 pub data Station { name: Name, lat: F64, lon: F64 }
 
+pub type DelaySeconds = Seconds where 0 <= it <= 600
+pub data Delay { seconds: DelaySeconds = 0 }
+
+// A plain Decimal would be read from a string too, and a float would round away a tiny fraction.
+pub Delay is StandIn {
+  rejection = "must be 0 to 600 seconds, with no fraction of a millisecond"
+
+  fn stand_in(self) -> json.RawJson { json.encode_raw(@seconds) }
+
+  fn from_stand_in(take value: json.RawJson) -> Delay? {
+    if value.text().starts_with(`"`) { return none }
+    Delay { seconds: try json.try_decode<DelaySeconds>(value.text()) }
+  }
+}
+
+pub data Sensor { name: Name, lat: F64, lon: F64, delay_s: Delay = Delay {} }
+pub type Sensors = List<Sensor> where it.size <= 500
+pub type Needed = Int where 1 <= it <= 500
+
+pub data AlertPlan {
+  sensors: Sensors,
+  needed: Needed,             // how many sensors must report
+  wave: Wave = :p,            // the one that sets a sensor off
+  delay_s: Delay = Delay {},  // the time taken to decide and broadcast
+}
+
 // The reply repeats `id`, since datagrams can be lost, repeated and reordered.
 pub data Request is Json { id: Name?, source: Source, stations: List<Station> }
 
 pub fn Source.epicenter(self) -> Position { Position { lat: @lat, lon: @lon } }
 pub fn Station.position(self) -> Position { Position { lat: @lat, lon: @lon } }
+pub fn Sensor.position(self) -> Position { Position { lat: @lat, lon: @lon } }
+
+// `sensor` is the one that set the alert off, and `skipped` counts those that are out of range.
+pub data Broadcast { at: Seconds, sensor: Name?, skipped: Size }
+pub data Shortfall { skipped: Size }
+
+pub type Alert = ok(Broadcast) | too_few(Shortfall)
+pub Alert is Json { tag = :member("status") }
 
 // The times are counted from the earthquake's start.
 pub data Arrivals { km: Kilometers, p: Seconds, s: Seconds, gap: Seconds }

@@ -15,6 +15,10 @@ pub const model_json = `
 
 pub fn model() -> Model { json.decode_strict<Model>(model_json) }
 
+const example_json: [u8] = embed "../models/example.json"
+
+pub fn example_model() -> Model { json.decode_strict<Model>(example_json) }
+
 pub const source = `{"lat":16,"lon":-99,"depth_km":12}`
 
 pub fn request(id: Str, stations: Str, source_json: Str = source) -> Text {

@@ -1,0 +1,89 @@
+import ./protocol { Delay, DelaySeconds }
+import ./rays { Wave }
+import ./samples
+
+const epicenter = Position { lat: 16.35, lon: -98.22 }
+
+// When each wave arrives in the example model, from 20 km under the epicenter.
+table Site | label: Str | lat: F64 | lon: F64 | p: Seconds? | s: Seconds? {
+  a        | "A"        | 16.34    | -98.05   | 4.653       | 8.145
+  b        | "B"        | 16.69    | -98.41   | 8.064       | 14.098
+  c        | "C"        | 16.6     | -99.0    | 14.818      | 25.833
+  outside  | "X"        | 32.51    | -117.04  | none        | none
+  too_far  | "Y"        | 21.0     | -105.0   | none        | none
+}
+
+fn Site.sensor(self, name: Name, delay: DelaySeconds = 0) -> Sensor {
+  Sensor { name, lat: @lat, lon: @lon, delay_s: Delay { seconds: delay } }
+}
+
+fn sensors_at(sites: [Site]) -> List<Sensor> { sites.map(site => site.sensor(site.label)) }
+
+fn alert_for(plan: AlertPlan) -> Alert { decide(samples.example_model(), epicenter, 20.0, plan) }
+
+fn goes_out(at: Seconds, sensor: Name, skipped: Size = 0) -> Alert {
+  :ok(Broadcast { at, sensor, skipped })
+}
+
+test "the alert goes out its own delay after the last report that it needs" {
+  plan = AlertPlan { sensors: sensors_at([:c, :a, :b]), needed: 2, delay_s: Delay { seconds: 3 } }
+  expect alert_for(plan) == goes_out(11.064, "B")
+}
+
+test "a sensor that's out of range is skipped, and never reports" {
+  sensors = sensors_at([:c, :a, :b, :outside, :too_far])
+  expect alert_for(AlertPlan { sensors, needed: 3 }) == goes_out(14.818, "C", skipped: 2)
+  expect alert_for(AlertPlan { sensors, needed: 4 }) == :too_few(Shortfall { skipped: 2 })
+  expect alert_for(AlertPlan { sensors: [], needed: 1 }) == :too_few(Shortfall { skipped: 0 })
+}
+
+test "reports at the same time are ordered by name, byte for byte" {
+  (first, second) =
+    each(("a", "b"), ("Z", "a"), ("10", "9"), ("a", "ab"), ("z", "é"), ("\u{fffd}", "\u{1f30e}"))
+  sensors: List<Sensor> = [Site.a.sensor(second), Site.a.sensor(first)]
+  expect alert_for(AlertPlan { sensors, needed: 1 }) == goes_out(4.653, first)
+  expect alert_for(AlertPlan { sensors, needed: 2 }) == goes_out(4.653, second)
+}
+
+test "reports in the same millisecond are a tie, whichever wave arrived first" {
+  barely_nearer = Sensor { ..Site.a.sensor("b"), lon: Site.a.lon - 1e-7 }
+  expect alert_for(AlertPlan { sensors: [barely_nearer, Site.a.sensor("a")], needed: 1 })
+    == goes_out(4.653, "a")
+  expect alert_for(AlertPlan {
+    sensors: [Site.a.sensor("b", 3.411), Site.b.sensor("a")],
+    needed: 1,
+  }) == goes_out(8.064, "a")
+}
+
+data Link { site: Site, delay: DelaySeconds }
+type Links = List<Link> where it.size <= 12
+
+fn Link.reports_at(self, wave: Wave) -> Seconds? {
+  arrival = if wave is :p { @site.p } else { @site.s }
+  arrival.map(time => time + @delay)
+}
+
+// This sorts nothing, and takes its times from the table.
+test "the alert waits for the earliest moment by which enough have reported, in any order" (
+  links: Links,
+  wave: Wave,
+  delay_s: Delay,
+) {
+  sensors = List.filled_by(links.size, i => links[i].site.sensor("{i}", links[i].delay))
+  times = links.filter_map(link => link.reports_at(wave))
+  skipped = links.count(link => link.site is :outside | :too_far)
+  for needed in 1..=links.size + 1 {
+    plan = AlertPlan { sensors, needed, wave, delay_s }
+    alert = alert_for(plan)
+    expect alert_for(AlertPlan { ..plan, sensors: sensors.reversed() }) == alert
+
+    moments = times.filter(moment => times.count(time => time <= moment) >= needed)
+    if moments.min() is some(earliest) {
+      expect alert is :ok(sent)
+        and sent.at == earliest + delay_s.seconds
+        and sent.skipped == skipped
+    } else {
+      expect alert == :too_few(Shortfall { skipped })
+    }
+  }
+}
