@@ -1,6 +1,7 @@
 // Works out the reply to a datagram.
 import format
 import json
+import ./alerts
 import ./earth { Position }
 import ./model { Depth, Model }
 import ./protocol {
@@ -70,13 +71,14 @@ fn reply_to(model: Model, request: Request, room: Int) -> Reply {
 
   // A request is turned down just when a name repeats or the source is out of range.
   spec epicenter = request.source.epicenter()
+  spec names_differ = stations_differ(request) and sensors_differ(request)
   claim (result.status is :ok)
-    == (are_distinct(request.stations) and model.covers_source(epicenter, request.source.depth_km))
+    == (names_differ and model.covers_source(epicenter, request.source.depth_km))
   claim if result.status is not :ok { result.answers.is_empty() }
 
   // The reply says which request it's for, and why that was turned down.
   claim result.id == request.id
-  claim (result.status is :duplicate_names) == not are_distinct(request.stations)
+  claim (result.status is :duplicate_names) == not names_differ
   claim (result.status is :refused) == (result.reason is not none)
   claim if result.reason is some(reason) {
     model.is_true_of_source(reason, epicenter, request.source.depth_km)
@@ -102,41 +104,56 @@ fn reply_to(model: Model, request: Request, room: Int) -> Reply {
     not result.answers.is_empty()
   }
 
-  Request { id, source, stations } = request
+  Request { id, source, stations, alert: asked } = request
   var reply = Reply { status: :ok, id, answers: [], omitted: stations.size }
-  if has_duplicate_names(stations) { return Reply { ..reply, status: :duplicate_names } }
+  if has_duplicates(request.station_names()) or has_duplicates(request.sensor_names()) {
+    return Reply { ..reply, status: :duplicate_names }
+  }
+
   depth_km = model.source_depth(source.epicenter(), source.depth_km) catch reason {
     return Reply { ..reply, status: :refused, reason }
   }
 
+  reply.alert = asked.map(plan => alerts.decide(model, source.epicenter(), depth_km, plan))
   waves = waves_to(model, source.epicenter(), depth_km, stations)
   for station in stations {
     outcome = outcome_at(model, source.epicenter(), waves, station.position())
     longer = reply.with_answer(station.name, outcome)
-    if json.encode(longer).size > room {
+    if json.encode(longer).size <= room {
+      reply = longer
+    } else if reply.answers.is_empty() {
       // With no answers at all, a client would ask again forever.
-      if reply.answers.is_empty() { panic("the first answer fits in a reply") }
+      reply = longer.without_sensor()
+      if json.encode(reply).size > room { panic("the first answer fits in a reply") }
+    } else {
       break
     }
-
-    reply = longer
   }
 
   reply
 }
 
-spec fn are_distinct(stations: [Station]) -> Bool {
-  every i in 0..stations.size {
-    every j in 0..i { stations[j].name != stations[i].name }
+spec fn stations_differ(request: Request) -> Bool {
+  every i, station in request.stations {
+    every j in 0..i { request.stations[j].name != station.name }
   }
 }
 
-fn has_duplicate_names(stations: [Station]) -> Bool {
-  claim result == not are_distinct(stations)
+spec fn sensors_differ(request: Request) -> Bool {
+  plan = request.alert else return true
+  every i, sensor in plan.sensors {
+    every j in 0..i { plan.sensors[j].name != sensor.name }
+  }
+}
 
-  var names = Set<Text>()
-  for station in stations {
-    if not names.add(station.name) { return true }
+fn has_duplicates(names: [Name]) -> Bool {
+  claim result == not every i in 0..names.size {
+    every j in 0..i { names[j] != names[i] }
+  }
+
+  var seen = Set<Text>()
+  for name in names {
+    if not seen.add(name) { return true }
   }
 
   false

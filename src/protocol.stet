@@ -38,7 +38,19 @@ pub data AlertPlan {
 }
 
 // The reply repeats `id`, since datagrams can be lost, repeated and reordered.
-pub data Request is Json { id: Name?, source: Source, stations: List<Station> }
+pub data Request is Json {
+  id: Name?,
+  source: Source,
+  stations: List<Station>,
+  alert: AlertPlan? = none,
+}
+
+pub fn Request.station_names(self) -> List<Name> { @stations.map(station => station.name) }
+
+pub fn Request.sensor_names(self) -> List<Name> {
+  plan = @alert else return []
+  plan.sensors.map(sensor => sensor.name)
+}
 
 pub fn Source.epicenter(self) -> Position { Position { lat: @lat, lon: @lon } }
 pub fn Station.position(self) -> Position { Position { lat: @lat, lon: @lon } }
@@ -67,6 +79,7 @@ pub data Reply is Json {
   status: Status,
   id: Name?,
   reason: OutOfRange? = none,  // why the source was refused
+  alert: Alert? = none,
   answers: List<Answer>,
   omitted: Size,  // how many stations have no answer, which are the last ones in the request
 }
@@ -77,6 +90,12 @@ pub fn Reply.with_answer(self, name: Name, outcome: Outcome) -> Reply {
 
   answer = Answer { name, outcome: format.Flat(outcome) }
   Reply { ..self, answers: @answers + [answer], omitted: @omitted - 1 }
+}
+
+// Returns the reply without the name of the sensor that set off its alert.
+pub fn Reply.without_sensor(self) -> Reply {
+  some(:ok(broadcast)) = @alert else return self
+  Reply { ..self, alert: :ok(Broadcast { ..broadcast, sensor: none }) }
 }
 
 // The reply to a request that can't be read. It has no counts, since its stations aren't known.

@@ -1,0 +1,172 @@
+// Requests with an alert, as a client writes them, and the replies that the example model gives.
+import json
+import ./lookup
+import ./protocol { Alert, Broadcast, Complaint, Name, Reply }
+import ./rays { Seconds }
+import ./samples
+
+const source = `{"lat":16.35,"lon":-98.22,"depth_km":20}`
+const cdmx = `{"name":"CDMX","lat":19.43,"lon":-99.13}`
+const near = `{"name":"Near","lat":16.4,"lon":-98.2}`
+const a = `{"name":"A","lat":16.34,"lon":-98.05}`
+const b = `{"name":"B","lat":16.69,"lon":-98.41}`
+const c = `{"name":"C","lat":16.6,"lon":-99}`
+const outside = `{"name":"X","lat":32.51,"lon":-117.04}`
+const too_far = `{"name":"Y","lat":21,"lon":-105}`
+
+fn drill(
+  sensors: Str = "{c},{a},{b}",
+  options: Str = `"needed":2,"delay_s":3`,
+  stations: Str = "{cdmx},{near}",
+  id: Str? = none,
+) -> Text {
+  id_field = if id is some(text) { "\"id\":{json.quote(text)}," } else { "" }
+  alert = "\{\"sensors\":[{sensors}],{options}}"
+  "\{{id_field}\"source\":{source},\"stations\":[{stations}],\"alert\":{alert}}"
+}
+
+fn distant_sensors(count: Int) -> Text {
+  List.filled_by(count, i => "\{\"name\":\"{i}\",\"lat\":18,\"lon\":-99}").join(",")
+}
+
+fn ask(datagram: Str) -> Text {
+  reply = lookup.respond(samples.example_model(), datagram) else panic("a request gets a reply")
+  expect reply.size <= min(1232, 3 * datagram.size)
+  reply
+}
+
+fn reply_to(datagram: Str) -> Reply { json.decode_strict<Reply>(ask(datagram)) }
+
+fn goes_out(at: Seconds, sensor: Name?, skipped: Size = 0) -> Alert {
+  :ok(Broadcast { at, sensor, skipped })
+}
+
+test "the reply says when the alert goes out" {
+  expect ask(drill()).starts_with(
+    `{"status":"ok","alert":{"status":"ok","at":11.064,"sensor":"B","skipped":0},"answers":[`
+  )
+}
+
+test "a slow link holds back its sensor's report" {
+  reply = reply_to(drill().replace(`"A"`, `"A","delay_s":20`))
+  expect reply.alert == goes_out(17.818, "C")
+}
+
+test "the slow wave can set the sensors off" {
+  reply = reply_to(drill(options: `"needed":2,"wave":"s"`))
+  expect reply.alert == goes_out(14.098, "B")
+}
+
+test "with too few reports, the stations still get their times" {
+  sensors = "{c},{a},{b},{outside},{too_far}"
+  expect reply_to(drill(sensors, `"needed":3`)).alert == goes_out(14.818, "C", skipped: 2)
+
+  times =
+    `"answers":[{"status":"ok","name":"CDMX","km":355.756,"p":50.710,"s":87.702,"gap":36.992},`
+      + `{"status":"ok","name":"Near","km":5.955,"p":3.598,"s":6.300,"gap":2.702}],"omitted":0}`
+  expect ask(drill(sensors, `"needed":4`))
+    == `{"status":"ok","alert":{"status":"too_few","skipped":2},` + times
+  expect ask(drill("", `"needed":1`))
+    == `{"status":"ok","alert":{"status":"too_few","skipped":0},` + times
+}
+
+test "a null alert is no alert" {
+  plain = samples.request("drill", cdmx, source)
+  expect ask(plain.replace("]}", `],"alert":null}`)) == ask(plain)
+}
+
+test "a request that's turned down has no alert, and omits only its stations" {
+  twice = drill("{c},{a},{b},{a}")
+  expect ask(twice) == `{"status":"duplicate_names","answers":[],"omitted":2}`
+  expect ask(twice.replace(`:20}`, `:151}`)) == ask(twice)
+  expect ask(drill("{outside},{a},{b},{outside}")) == ask(twice)
+  expect ask(drill().replace(`:20}`, `:151}`))
+    == `{"status":"refused","reason":"too_deep","answers":[],"omitted":2}`
+}
+
+test "a sensor may share a name with a station" {
+  expect ask(drill().replace("Near", "A")) == ask(drill()).replace("Near", "A")
+}
+
+test "asking again gets each station answered once, under the same alert" {
+  sensors = "{distant_sensors(498)},{a},{b}"
+  stations = List.filled_by(40, i => cdmx.replace("CDMX", "{i}"))
+  var answered = List<Text>()
+  while answered.size < 40 {
+    reply = reply_to(drill(sensors, stations: stations[answered.size..].join(",")))
+    expect reply.alert == goes_out(11.064, "B") and not reply.answers.is_empty()
+    for answer in reply.answers { answered.push(answer.name) }
+    expect answered.size + reply.omitted == 40
+  }
+
+  expect answered == List.filled_by(40, i => "{i}")
+}
+
+test "an alert that can't be read makes its request invalid, and the field is named" {
+  flaws: List<(Text, Text, Text)> = [
+    (`"needed":2`, `"needed":0`, "needed"),
+    (`"needed":2`, `"needed":1.5`, "needed"),
+    (`"needed":2`, `"needed":2.0`, "needed"),
+    (`"needed":2`, `"needed":501`, "needed"),
+    (`"needed":2,`, "", "needed"),
+    (`"needed"`, `"wave":"P","needed"`, "wave"),
+    (`"needed"`, `"wave":null,"needed"`, "wave"),
+    (`"needed"`, `"siren":true,"needed"`, "siren"),
+    (`"lat":16.34,`, "", "sensors[1].lat"),
+    (`"A"`, `""`, "sensors[1].name"),
+    (`"A"`, `"A","height":2`, "sensors[1].height"),
+    (a, distant_sensors(499), "sensors"),
+    ("\"sensors\":[{c},{a},{b}],", "", "sensors"),
+  ]
+  for (from, to, field) in flaws { expect_invalid(from, to, field) }
+
+  for delay in ["-1", "600.001", "0.0005", "1e-999", "1e999", `"3"`, "null", "[3]"] {
+    expect_invalid(`"delay_s":3`, `"delay_s":` + delay, "delay_s")
+    expect_invalid(`"A"`, `"A","delay_s":` + delay, "sensors[1].delay_s")
+  }
+}
+
+fn expect_invalid(from: Str, to: Str, field: Str) {
+  complaint = json.decode_strict<Complaint>(ask(drill(id: "drill").replace(from, to)))
+  expect complaint.status == "invalid" and complaint.id == "drill"
+  expect complaint.error is some(error) and error.starts_with("\"alert.{field}\": ")
+}
+
+test "a delay may be any whole number of milliseconds up to 600 seconds, however it's written" {
+  delays: List<(Text, Seconds)> = [
+    ("600", 608.064),
+    ("0", 8.064),
+    ("1e-3", 8.065),
+    ("1.00500", 9.069),
+    (" 3.0 ", 11.064),
+  ]
+  for (delay, at) in delays {
+    expect reply_to(drill(options: `"needed":2,"delay_s":` + delay)).alert == goes_out(at, "B")
+  }
+}
+
+// No name takes more room in JSON.
+const widest_name = "\u{1}".repeat(64)
+
+fn crowded_drill(sensor_name: Str, stations: Str) -> Text {
+  drill(a.replace(`"A"`, json.quote(sensor_name)), `"needed":1`, stations, id: widest_name)
+}
+
+const widest_station = cdmx.replace(`"CDMX"`, json.quote(widest_name))
+
+test "the sensor's name gives way to the first answer" {
+  reply = reply_to(crowded_drill(widest_name, widest_station))
+  expect reply.alert == goes_out(4.653, none) and reply.omitted == 0
+  expect reply_to(crowded_drill(widest_name, "")).alert == goes_out(4.653, widest_name)
+  expect reply_to(crowded_drill(widest_name, "{widest_station},{near}")).omitted == 0
+}
+
+test "the sensor's name stays if there's just room, and never gives way to a second answer" {
+  stations = "{widest_station},{widest_station.replace(`\u0001`, `\u0002`)}"
+  spare = 1232 - ask(crowded_drill("A", stations)).size
+  name = "A" + "\u{1}".repeat(spare / 6) + "a".repeat(spare % 6)
+  datagram = crowded_drill(name, "{widest_station},{near}")
+  expect ask(datagram).size == 1232
+  expect reply_to(datagram).alert == goes_out(4.653, name) and reply_to(datagram).omitted == 1
+  expect reply_to(crowded_drill(name + "a", stations)).alert == goes_out(4.653, none)
+}
