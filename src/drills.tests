@@ -41,20 +41,38 @@ fn goes_out(at: Seconds, sensor: Name?, skipped: Size = 0) -> Alert {
   :ok(Broadcast { at, sensor, skipped })
 }
 
-test "the reply says when the alert goes out" {
-  expect ask(drill()).starts_with(
-    `{"status":"ok","alert":{"status":"ok","at":11.064,"sensor":"B","skipped":0},"answers":[`
+fn warnings(reply: Reply) -> List<Seconds?> {
+  reply.answers.map(answer => if answer.outcome.value is :ok(times) { times.warning } else { none })
+}
+
+test "the reply says when the alert goes out, and how much warning each station gets" {
+  expect ask(drill())
+    == `{"status":"ok","alert":{"status":"ok","at":11.064,"sensor":"B","skipped":0},"answers":[`
+      + `{"status":"ok","name":"CDMX","km":355.756,"p":50.710,"s":87.702,"gap":36.992,`
+      + `"warning":76.638},`
+      + `{"status":"ok","name":"Near","km":5.955,"p":3.598,"s":6.300,"gap":2.702,`
+      + `"warning":-4.764}],"omitted":0}`
+}
+
+test "a warning is shown when it's zero, and keeps its sign when it's just under" {
+  expect ask(drill(options: `"needed":1,"delay_s":1.647`)).contains(`"warning":0.000}`)
+  expect ask(drill(options: `"needed":1,"delay_s":1.648`)).contains(`"warning":-0.001}`)
+}
+
+test "a station that's refused gets no warning" {
+  expect ask(drill(stations: "{cdmx},{near},{outside}")).ends_with(
+    `"warning":-4.764},{"status":"refused","name":"X","reason":"outside_region"}],"omitted":0}`
   )
 }
 
 test "a slow link holds back its sensor's report" {
   reply = reply_to(drill().replace(`"A"`, `"A","delay_s":20`))
-  expect reply.alert == goes_out(17.818, "C")
+  expect reply.alert == goes_out(17.818, "C") and warnings(reply) == [69.884, -11.518]
 }
 
 test "the slow wave can set the sensors off" {
   reply = reply_to(drill(options: `"needed":2,"wave":"s"`))
-  expect reply.alert == goes_out(14.098, "B")
+  expect reply.alert == goes_out(14.098, "B") and warnings(reply) == [73.604, -7.798]
 }
 
 test "with too few reports, the stations still get their times" {
@@ -95,6 +113,7 @@ test "asking again gets each station answered once, under the same alert" {
   while answered.size < 40 {
     reply = reply_to(drill(sensors, stations: stations[answered.size..].join(",")))
     expect reply.alert == goes_out(11.064, "B") and not reply.answers.is_empty()
+    expect warnings(reply).all(warning => warning == 76.638)
     for answer in reply.answers { answered.push(answer.name) }
     expect answered.size + reply.omitted == 40
   }
@@ -156,7 +175,7 @@ const widest_station = cdmx.replace(`"CDMX"`, json.quote(widest_name))
 
 test "the sensor's name gives way to the first answer" {
   reply = reply_to(crowded_drill(widest_name, widest_station))
-  expect reply.alert == goes_out(4.653, none) and reply.omitted == 0
+  expect reply.alert == goes_out(4.653, none) and warnings(reply) == [83.049] and reply.omitted == 0
   expect reply_to(crowded_drill(widest_name, "")).alert == goes_out(4.653, widest_name)
   expect reply_to(crowded_drill(widest_name, "{widest_station},{near}")).omitted == 0
 }
@@ -169,4 +188,34 @@ test "the sensor's name stays if there's just room, and never gives way to a sec
   expect ask(datagram).size == 1232
   expect reply_to(datagram).alert == goes_out(4.653, name) and reply_to(datagram).omitted == 1
   expect reply_to(crowded_drill(name + "a", stations)).alert == goes_out(4.653, none)
+}
+
+// Names of every width, since what fits depends on all three.
+type Escapes = Int where 0 <= it <= 62
+
+fn wide_name(number: Int, escapes: Escapes) -> Text { "{number}" + "\u{1}".repeat(escapes) }
+
+test "whatever the names, asking again gets further, and the alert's time stays the same" (
+  id_escapes: Escapes,
+  sensor_escapes: Escapes,
+  station_escapes: [Escapes; 8],
+) {
+  sensor_name = wide_name(0, sensor_escapes)
+  sensor = a.replace(`"A"`, json.quote(sensor_name))
+  names = List.filled_by(8, i => wide_name(i, station_escapes[i]))
+  var done = 0
+  while done < 8 {
+    stations = names[done..].map(name => cdmx.replace(`"CDMX"`, json.quote(name))).join(",")
+    reply = reply_to(drill(sensor, `"needed":1`, stations, id: wide_name(0, id_escapes)))
+    count = reply.answers.size
+    expect count > 0 and done + count + reply.omitted == 8
+    expect reply.answers.map(answer => answer.name) == names[done..done + count]
+    expect warnings(reply).all(warning => warning == 83.049)
+
+    named = goes_out(4.653, sensor_name)
+    shortest = Reply { ..reply, alert: named, answers: [reply.answers[0]], omitted: 7 - done }
+    expect reply.alert
+      == if json.encode(shortest).size <= 1232 { named } else { goes_out(4.653, none) }
+    done += count
+  }
 }

@@ -5,7 +5,7 @@ import ./alerts
 import ./earth { Position }
 import ./model { Depth, Model }
 import ./protocol {
-  Answer, Arrivals, Complaint, Kilometers, Name, Outcome, Refusal, Reply, Request, Station,
+  Alert, Answer, Arrivals, Complaint, Kilometers, Name, Outcome, Refusal, Reply, Request, Station,
 }
 import ./rays { Paths }
 
@@ -87,7 +87,8 @@ fn reply_to(model: Model, request: Request, room: Int) -> Reply {
   // An answer is the one for its own station, and never makes the reply too large.
   claim every i, answer in result.answers {
     waves = waves_to(model, epicenter, request.source.depth_km, request.stations)
-    answer.outcome.value == outcome_at(model, epicenter, waves, request.stations[i].position())
+    answer.outcome.value
+      == outcome_at(model, epicenter, waves, result.alert, request.stations[i].position())
   }
 
   claim if not result.answers.is_empty() { json.encode(result).size <= room }
@@ -96,7 +97,7 @@ fn reply_to(model: Model, request: Request, room: Int) -> Reply {
   claim if result.status is :ok and result.omitted > 0 {
     station = request.stations[result.answers.size]
     waves = waves_to(model, epicenter, request.source.depth_km, request.stations)
-    outcome = outcome_at(model, epicenter, waves, station.position())
+    outcome = outcome_at(model, epicenter, waves, result.alert, station.position())
     json.encode(result.with_answer(station.name, outcome)).size > room
   }
 
@@ -117,7 +118,7 @@ fn reply_to(model: Model, request: Request, room: Int) -> Reply {
   reply.alert = asked.map(plan => alerts.decide(model, source.epicenter(), depth_km, plan))
   waves = waves_to(model, source.epicenter(), depth_km, stations)
   for station in stations {
-    outcome = outcome_at(model, source.epicenter(), waves, station.position())
+    outcome = outcome_at(model, source.epicenter(), waves, reply.alert, station.position())
     longer = reply.with_answer(station.name, outcome)
     if json.encode(longer).size <= room {
       reply = longer
@@ -178,7 +179,13 @@ fn waves_to(model: Model, epicenter: Position, depth_km: Depth, stations: [Stati
   none
 }
 
-fn outcome_at(model: Model, epicenter: Position, waves: Waves?, station: Position) -> Outcome {
+fn outcome_at(
+  model: Model,
+  epicenter: Position,
+  waves: Waves?,
+  alert: Alert?,
+  station: Position,
+) -> Outcome {
   claim (result is :ok(_)) == model.covers_station(epicenter, station)
   claim if result is :refused(refusal) {
     model.is_true_of_station(refusal.reason, epicenter, station)
@@ -200,5 +207,6 @@ fn outcome_at(model: Model, epicenter: Position, waves: Waves?, station: Positio
   paths = waves else panic("the paths are found if any station is in range")
   p = paths.p.first_arrival(distance)
   s = paths.s.first_arrival(distance)
-  :ok(Arrivals { km, p, s, gap: s - p })
+  warning = if alert is some(:ok(broadcast)) { s - broadcast.at } else { none }
+  :ok(Arrivals { km, p, s, gap: s - p, warning })
 }

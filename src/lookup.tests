@@ -1,6 +1,6 @@
 import sim
 import tasks
-import ./protocol { Name, Source }
+import ./protocol { Broadcast, Name, Shortfall, Source }
 import ./samples
 
 const source = Source { lat: 16.0, lon: -99.0, depth_km: 12.0 }
@@ -116,7 +116,7 @@ test "the first station is answered whatever its name, however tersely it's aske
   expect reply.size <= min(1232, 3 * datagram.size)
 }
 
-// The next three tests are why the size checks never end a request. A text takes no more room in
+// The next four tests are why the size checks never end a request. A text takes no more room in
 // a reply than it did in the request, and the rest of the shortest reply is small.
 test "no character has a shorter spelling in a request than it gets in a reply" {
   var plain = ""
@@ -163,11 +163,38 @@ test "a reply with no answers fits the room of the tersest datagram that gets it
   expect reply.contains(words) and reply.size <= min(1232, 3 * datagram.size)
 }
 
+test "an alert with the widest numbers fits too, with a first answer or with its sensor's name" {
+  name: Name = each("a", "\u{1}".repeat(64))
+  id: Name? = each(none, name)
+  widest = "-9223372036854775.807"
+  (km, time) = (json.decode<Kilometers>(widest), json.decode<rays.Seconds>(widest))
+  broadcast = Broadcast { at: time, sensor: name, skipped: 500 }
+
+  alert = each(Alert.ok(broadcast), Alert.too_few(Shortfall { skipped: 500 }))
+  answered = Reply { status: :ok, id, alert, answers: [], omitted: 65_535 }.with_answer(
+    name,
+    :ok(Arrivals { km, p: time, s: time, gap: time, warning: time }),
+  ).without_sensor()
+  expect json.encode(answered).size <= min(1232, 3 * tersest_drill(id, [name], []).size)
+
+  named = Reply { status: :ok, id, alert: :ok(broadcast), answers: [], omitted: 0 }
+  expect json.encode(named).size <= min(1232, 3 * tersest_drill(id, [], [name]).size)
+}
+
 // Has no spaces, and one digit for each number.
 fn tersest_request(id: Name?, names: [Name]) -> Text {
   id_field = if id is some(text) { "\"id\":{json.quote(text)}," } else { "" }
-  stations = names.map(name => "\{\"name\":{json.quote(name)},\"lat\":0,\"lon\":0}").join(",")
+  stations = tersest_places(names)
   "\{{id_field}\"source\":\{\"lat\":0,\"lon\":0,\"depth_km\":0},\"stations\":[{stations}]}"
+}
+
+fn tersest_drill(id: Name?, stations: [Name], sensors: [Name]) -> Text {
+  alert = "\{\"sensors\":[{tersest_places(sensors)}],\"needed\":1}"
+  "{tersest_request(id, stations).trim_suffix("}")},\"alert\":{alert}}"
+}
+
+fn tersest_places(names: [Name]) -> Text {
+  names.map(name => "\{\"name\":{json.quote(name)},\"lat\":0,\"lon\":0}").join(",")
 }
 
 test "with too little room, a request ends with no reply" {

@@ -64,7 +64,13 @@ pub type Alert = ok(Broadcast) | too_few(Shortfall)
 pub Alert is Json { tag = :member("status") }
 
 // The times are counted from the earthquake's start.
-pub data Arrivals { km: Kilometers, p: Seconds, s: Seconds, gap: Seconds }
+pub data Arrivals {
+  km: Kilometers,
+  p: Seconds,
+  s: Seconds,
+  gap: Seconds,
+  warning: Seconds? = none,  // from the alert to the slow wave, if an alert goes out
+}
 
 pub data Refusal { reason: OutOfRange }
 
