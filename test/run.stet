@@ -24,23 +24,32 @@ fn connect(port: net.Port) -> net.Socket {
   socket
 }
 
+fn places(count: Int) -> Text {
+  List.filled_by(count, i => "\{\"name\":\"{i}\",\"lat\":19,\"lon\":-99}").join(",")
+}
+
 fn request(id: Str, station_count: Int) -> Text {
   source = `{"lat":16,"lon":-98,"depth_km":20}`
-  stations = List.filled_by(station_count, i => "\{\"name\":\"{i}\",\"lat\":19,\"lon\":-99}")
-  "\{\"id\":\"{id}\",\"source\":{source},\"stations\":[{stations.join(",")}]}"
+  "\{\"id\":\"{id}\",\"source\":{source},\"stations\":[{places(station_count)}]}"
 }
 
 fn send(socket: net.Socket, datagram: Str) {
   if Udp.write(socket, datagram) is not :sent { panic("a request wasn't sent") }
 }
 
-fn check_reply(socket: net.Socket, id: Str, station_count: Int) {
+fn receive_reply(socket: net.Socket) -> json.Doc {
   var bytes = List<u8>()
   received = tasks.limit_waits(20s, () => Udp.receive(socket, edit bytes, largest_datagram))
   if received is not :ok(_, _) { panic("no reply came") }
   if bytes.size > 1232 { panic("the reply is too large") }
+  json.parse(bytes)
+}
 
-  reply = json.parse(bytes)
+fn check_reply(socket: net.Socket, id: Str, station_count: Int) {
+  check_answers(receive_reply(socket), id, station_count)
+}
+
+fn check_answers(reply: json.Doc, id: Str, station_count: Int) {
   if reply.at("id").text() != id { panic("the reply is for another request") }
   answered = reply.at("answers").items().count()
   if answered + reply.at("omitted").int() != station_count { panic("a station is unaccounted for") }
@@ -70,12 +79,22 @@ fn check_refuses_to_start(port: net.Port) {
 // The costliest ground for `request`: each layer under the source carries a head wave to each
 // station.
 fn fine_model(layer_count: Int) -> Text {
-  layers = List.filled_by(layer_count, i => {
-    if i == 0 { return `{"top_km":0,"p_km_s":2,"s_km_s":1}` }
-    speed = 5.0 + 3.0 * F64(i) / F64(layer_count)
-    "\{\"top_km\":{20.0 + F64(i) / 100_000.0},\"p_km_s\":{speed},\"s_km_s\":{speed / 2.0}}"
-  })
+  model_of(List.filled_by(layer_count, i => {
+    if i == 0 { return layer(0.0, 2.0) }
+    layer(20.0 + F64(i) / 100_000.0, 5.0 + 3.0 * F64(i) / F64(layer_count))
+  }))
+}
 
+// These layers' heights are subnormal floats, which many processors take much longer over.
+fn thinnest_model() -> Text {
+  model_of(List.filled_by(2000, i => layer(F64(i) * 1e-312, 5.0 + F64(i) / 1000.0)))
+}
+
+fn layer(top_km: F64, speed: F64) -> Text {
+  "\{\"top_km\":{top_km},\"p_km_s\":{speed},\"s_km_s\":{speed / 2.0}}"
+}
+
+fn model_of(layers: [Text]) -> Text {
   `{"region":{"south":14,"north":22,"west":-106,"east":-92},`
     + `"max_depth_km":150,"max_distance_km":600,"layers":[`
     + layers.join(",")
@@ -105,6 +124,30 @@ fn check_ever_finer_models(port: net.Port) {
   if layer_count <= 2000 { panic("a model that can be served was refused") }
 }
 
+// Sends 500 sensors, with as many stations as the largest datagram then holds. They're all at one
+// place, so the alert goes out as the fast wave gets there, and the warning is the gap.
+fn check_largest_drill(port: net.Port, model: [u8]) {
+  io.save("model.json", model)
+  server = start_server(port)
+  if Exec.stream(server, :output)?.next() is none { panic("the server didn't start") }
+
+  client = connect(port)
+  for depth_km in [0, 20, 150] {
+    drill = request("drill", 1370)
+      .replace(`"depth_km":20`, "\"depth_km\":{depth_km}")
+      .replace("]}", "],\"alert\":\{\"sensors\":[{places(500)}],\"needed\":500}}")
+    send(client, drill + " ".repeat(largest_datagram - drill.size))
+    reply = receive_reply(client)
+    check_answers(reply, "drill", 1370)
+    if reply.at("alert").at("sensor").text() != "99" { panic("the wrong sensor set off the alert") }
+    for answer in reply.at("answers").items() {
+      if answer.at("warning").float() != answer.at("gap").float() { panic("a warning is wrong") }
+    }
+  }
+
+  check_stops(server)
+}
+
 fn check_stops(server: exec.Child) {
   if exec.stop(server, :term, 10s) is not :exited(0) { panic("the server didn't stop cleanly") }
 }
@@ -132,4 +175,8 @@ fn main() {
   check_stops(server)
 
   check_ever_finer_models(port)
+
+  check_largest_drill(port, example_model)
+  check_largest_drill(port, fine_model(2000))
+  check_largest_drill(port, thinnest_model())
 }
