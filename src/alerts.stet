@@ -8,8 +8,33 @@ data Report { time: Seconds, sensor: Name }
 
 // The sensors have to have different names, or one would be counted twice.
 pub fn decide(model: Model, epicenter: Position, depth_km: Depth, plan: AlertPlan) -> Alert {
+  // There's an alert just when enough sensors are in range, and the others are counted as skipped.
+  spec in_range = count_in_range(model, epicenter, plan.sensors)
+  claim match result {
+    :ok(sent) => in_range >= plan.needed and in_range + sent.skipped == plan.sensors.size
+    :too_few(short) => in_range < plan.needed and in_range + short.skipped == plan.sensors.size
+  }
+
+  // One delay before it goes out, enough have reported, and a millisecond sooner too few had.
+  claim if result is :ok(sent) {
+    wave = Paths(model.layers, plan.wave, depth_km)
+    moment = sent.at - plan.delay_s.seconds
+    reported_by(model, epicenter, wave, plan.sensors, moment.units) >= plan.needed
+      and reported_by(model, epicenter, wave, plan.sensors, moment.units - 1) < plan.needed
+  }
+
+  // It names a sensor that reported at that moment.
+  claim if result is :ok(sent) {
+    wave = Paths(model.layers, plan.wave, depth_km)
+    any sensor in plan.sensors {
+      sent.sensor == sensor.name
+        and report_from(model, epicenter, wave, sensor) is some(report)
+        and report.time + plan.delay_s.seconds == sent.at
+    }
+  }
+
   paths = Paths(model.layers, plan.wave, depth_km)
-  reports = plan.sensors.filter_map(sensor => report_from(model, epicenter, paths, sensor))
+  reports = reports_from(model, epicenter, paths, plan.sensors)
   skipped = plan.sensors.size - reports.size
   if reports.size < plan.needed { return :too_few(Shortfall { skipped }) }
 
@@ -17,8 +42,106 @@ pub fn decide(model: Model, epicenter: Position, depth_km: Depth, plan: AlertPla
   :ok(Broadcast { at: trigger.time + plan.delay_s.seconds, sensor: trigger.sensor, skipped })
 }
 
+pub proof fn order_of_sensors_is_ignored(
+  model: Model,
+  epicenter: Position,
+  depth_km: Depth,
+  plan: AlertPlan,
+  shuffled: AlertPlan,
+) {
+  require is_permutation(plan.sensors, shuffled.sensors)
+  require (plan.needed, plan.wave, plan.delay_s)
+    == (shuffled.needed, shuffled.wave, shuffled.delay_s)
+
+  claim if decide(model, epicenter, depth_km, plan) returns alert
+      and decide(model, epicenter, depth_km, shuffled) returns reordered
+      and alert is :ok(sent) {
+    reordered is :ok(other) and other.at == sent.at
+  }
+
+  same_in_range(model, epicenter, plan.sensors, shuffled.sensors)
+  if decide(model, epicenter, depth_km, plan) returns alert
+      and decide(model, epicenter, depth_km, shuffled) returns reordered
+      and alert is :ok(sent)
+      and reordered is :ok(other) {
+    paths = Paths(model.layers, plan.wave, depth_km)
+    ms = (sent.at - plan.delay_s.seconds).units
+    other_ms = (other.at - plan.delay_s.seconds).units
+    no_fewer_later(model, epicenter, paths, plan.sensors, shuffled.sensors, ms, other_ms - 1)
+    no_fewer_later(model, epicenter, paths, shuffled.sensors, plan.sensors, other_ms, ms - 1)
+  }
+}
+
+proof fn same_in_range(model: Model, epicenter: Position, a: [Sensor], b: [Sensor]) {
+  require is_permutation(a, b)
+  claim count_in_range(model, epicenter, a) == count_in_range(model, epicenter, b)
+
+  permutation_sum(a, b, sensor => Int(model.covers_station(epicenter, sensor.position())))
+}
+
+proof fn no_fewer_later(
+  model: Model,
+  epicenter: Position,
+  paths: Paths,
+  a: [Sensor],
+  b: [Sensor],
+  ms: Int,
+  later_ms: Int,
+) {
+  require is_permutation(a, b)
+  claim if ms <= later_ms {
+    reported_by(model, epicenter, paths, a, ms) <= reported_by(model, epicenter, paths, b, later_ms)
+  }
+
+  permutation_sum(
+    a,
+    b,
+    sensor => Int(
+      report_from(model, epicenter, paths, sensor) is some(report) and report.time.units <= ms
+    ),
+  )
+}
+
+spec fn count_in_range(model: Model, epicenter: Position, sensors: [Sensor]) -> Int {
+  sensors.count(sensor => model.covers_station(epicenter, sensor.position()))
+}
+
+// How many of the sensors have reported, this many milliseconds after the earthquake starts.
+spec fn reported_by(
+  model: Model,
+  epicenter: Position,
+  paths: Paths,
+  sensors: [Sensor],
+  ms: Int,
+) -> Int {
+  sensors.count(sensor => {
+    report_from(model, epicenter, paths, sensor) is some(report) and report.time.units <= ms
+  })
+}
+
+fn reports_from(
+  model: Model,
+  epicenter: Position,
+  paths: Paths,
+  sensors: [Sensor],
+) -> List<Report> {
+  claim result.size == count_in_range(model, epicenter, sensors)
+  claim every ms: Int {
+    result.count(report => report.time.units <= ms)
+      == reported_by(model, epicenter, paths, sensors, ms)
+  }
+
+  sensors.filter_map(sensor => report_from(model, epicenter, paths, sensor))
+}
+
 // Returns none for a sensor that's out of range.
 fn report_from(model: Model, epicenter: Position, paths: Paths, sensor: Sensor) -> Report? {
+  claim (result is not none) == model.covers_station(epicenter, sensor.position())
+  claim if result is some(report) {
+    arrival = paths.first_arrival(epicenter.km_to(sensor.position()))
+    report.sensor == sensor.name and report.time == arrival + sensor.delay_s.seconds
+  }
+
   km = model.station_distance(epicenter, sensor.position()) catch _ { return none }
   Report { time: paths.first_arrival(km) + sensor.delay_s.seconds, sensor: sensor.name }
 }
@@ -26,6 +149,9 @@ fn report_from(model: Model, epicenter: Position, paths: Paths, sensor: Sensor) 
 // Counts from 1, in order of time and then of name.
 fn nth_report(reports: [Report], number: Int) -> Report {
   require 1 <= number <= reports.size
+  claim reports.has(result)
+  claim reports.count(report => report.time < result.time) < number
+  claim reports.count(report => report.time <= result.time) >= number
 
   reports.sorted_by(report => (report.time, report.sensor[..]))[number - 1]
 }

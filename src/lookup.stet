@@ -105,6 +105,34 @@ fn reply_to(model: Model, request: Request, room: Int) -> Reply {
     not result.answers.is_empty()
   }
 
+  // An `ok` has the alert that was asked for, whatever the stations and the room.
+  claim (result.alert is not none) == (result.status is :ok and request.alert is not none)
+  claim if result.alert is some(shown) and request.alert is some(plan) {
+    decided = alerts.decide(model, epicenter, request.source.depth_km, plan)
+    shown == decided or shown == decided.without_sensor()
+  }
+
+  // Its sensor is left out only if the first answer wouldn't fit with it.
+  claim if result.alert is some(:ok(shown))
+      and shown.sensor is none
+      and request.alert is some(plan) {
+    alert = alerts.decide(model, epicenter, request.source.depth_km, plan)
+    unanswered = Reply { ..result, alert, answers: [], omitted: request.stations.size }
+    result.answers.first() is some(first)
+      and json.encode(unanswered.with_answer(first.name, first.outcome.value)).size > room
+  }
+
+  // A warning is the difference between two times in this reply, and never comes without an alert.
+  claim every answer in result.answers {
+    if answer.outcome.value is :ok(arrivals) {
+      if result.alert is some(:ok(shown)) {
+        arrivals.warning is some(warning) and warning == arrivals.s - shown.at
+      } else {
+        arrivals.warning is none
+      }
+    }
+  }
+
   Request { id, source, stations, alert: asked } = request
   var reply = Reply { status: :ok, id, answers: [], omitted: stations.size }
   if has_duplicates(request.station_names()) or has_duplicates(request.sensor_names()) {
@@ -124,7 +152,7 @@ fn reply_to(model: Model, request: Request, room: Int) -> Reply {
       reply = longer
     } else if reply.answers.is_empty() {
       // With no answers at all, a client would ask again forever.
-      reply = longer.without_sensor()
+      reply = Reply { ..longer, alert: longer.alert?.without_sensor() }
       if json.encode(reply).size > room { panic("the first answer fits in a reply") }
     } else {
       break

@@ -170,11 +170,11 @@ test "an alert with the widest numbers fits too, with a first answer or with its
   (km, time) = (json.decode<Kilometers>(widest), json.decode<rays.Seconds>(widest))
   broadcast = Broadcast { at: time, sensor: name, skipped: 500 }
 
-  alert = each(Alert.ok(broadcast), Alert.too_few(Shortfall { skipped: 500 }))
+  alert = each(Alert.ok(broadcast), Alert.too_few(Shortfall { skipped: 500 })).without_sensor()
   answered = Reply { status: :ok, id, alert, answers: [], omitted: 65_535 }.with_answer(
     name,
     :ok(Arrivals { km, p: time, s: time, gap: time, warning: time }),
-  ).without_sensor()
+  )
   expect json.encode(answered).size <= min(1232, 3 * tersest_drill(id, [name], []).size)
 
   named = Reply { status: :ok, id, alert: :ok(broadcast), answers: [], omitted: 0 }

@@ -63,6 +63,15 @@ pub data Shortfall { skipped: Size }
 pub type Alert = ok(Broadcast) | too_few(Shortfall)
 pub Alert is Json { tag = :member("status") }
 
+pub fn Alert.without_sensor(self) -> Alert {
+  claim match self {
+    :ok(sent) => result == :ok(Broadcast { at: sent.at, sensor: none, skipped: sent.skipped })
+    :too_few(_) => result == self
+  }
+
+  if self is :ok(broadcast) { :ok(Broadcast { ..broadcast, sensor: none }) } else { self }
+}
+
 // The times are counted from the earthquake's start.
 pub data Arrivals {
   km: Kilometers,
@@ -96,12 +105,6 @@ pub fn Reply.with_answer(self, name: Name, outcome: Outcome) -> Reply {
 
   answer = Answer { name, outcome: format.Flat(outcome) }
   Reply { ..self, answers: @answers + [answer], omitted: @omitted - 1 }
-}
-
-// Returns the reply without the name of the sensor that set off its alert.
-pub fn Reply.without_sensor(self) -> Reply {
-  some(:ok(broadcast)) = @alert else return self
-  Reply { ..self, alert: :ok(Broadcast { ..broadcast, sensor: none }) }
 }
 
 // The reply to a request that can't be read. It has no counts, since its stations aren't known.
