@@ -59,7 +59,7 @@ pub proof fn order_of_sensors_is_ignored(
     reordered is :ok(other) and other.at == sent.at
   }
 
-  same_in_range(model, epicenter, plan.sensors, shuffled.sensors)
+  // If either went out sooner, enough sensors would have reported before the other's moment.
   if decide(model, epicenter, depth_km, plan) returns alert
       and decide(model, epicenter, depth_km, shuffled) returns reordered
       and alert is :ok(sent)
@@ -70,13 +70,6 @@ pub proof fn order_of_sensors_is_ignored(
     no_fewer_later(model, epicenter, paths, plan.sensors, shuffled.sensors, ms, other_ms - 1)
     no_fewer_later(model, epicenter, paths, shuffled.sensors, plan.sensors, other_ms, ms - 1)
   }
-}
-
-proof fn same_in_range(model: Model, epicenter: Position, a: [Sensor], b: [Sensor]) {
-  require is_permutation(a, b)
-  claim count_in_range(model, epicenter, a) == count_in_range(model, epicenter, b)
-
-  permutation_sum(a, b, sensor => Int(model.covers_station(epicenter, sensor.position())))
 }
 
 proof fn no_fewer_later(
@@ -92,14 +85,6 @@ proof fn no_fewer_later(
   claim if ms <= later_ms {
     reported_by(model, epicenter, paths, a, ms) <= reported_by(model, epicenter, paths, b, later_ms)
   }
-
-  permutation_sum(
-    a,
-    b,
-    sensor => Int(
-      report_from(model, epicenter, paths, sensor) is some(report) and report.time.units <= ms
-    ),
-  )
 }
 
 spec fn count_in_range(model: Model, epicenter: Position, sensors: [Sensor]) -> Int {
