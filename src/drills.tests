@@ -93,6 +93,19 @@ test "a null alert is no alert" {
   expect ask(plain.replace("]}", `],"alert":null}`)) == ask(plain)
 }
 
+test "a request with no alert isn't told about alerts, even if it has a field that's like one" {
+  field = each("alerts", "Alert", "aler")
+  expect ask("\{\"{field}\":1,\"source\":{source},\"stations\":[]}")
+    == `{"status":"invalid","error":"\"`
+      + field
+      + `\": line 1: the name at column 2 isn't allowed here"}`
+}
+
+test "a stray field that's like an alert is the one at fault, even after a good alert" {
+  complaint = json.decode_strict<Complaint>(ask(drill().trim_suffix("}") + `,"alerts":1}`))
+  expect complaint.error is some(error) and error.starts_with(`"alerts": `)
+}
+
 test "a request that's turned down has no alert, and omits only its stations" {
   twice = drill("{c},{a},{b},{a}")
   expect ask(twice) == `{"status":"duplicate_names","answers":[],"omitted":2}`
