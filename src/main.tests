@@ -67,6 +67,21 @@ test "clients that ask at once get the replies that they would get alone" {
   })
 }
 
+test "drills that are asked about at once each get their own alert" {
+  with_server(() => {
+    drills = List.filled_by(4, delay => {
+      alert = "\{\"sensors\":[{near}],\"needed\":1,\"delay_s\":{delay}}"
+      request("drill", near).replace("]}", "],\"alert\":{alert}}")
+    })
+
+    replies = simulate(only: [], () => tasks.map_index(4, i => ask("client-{i}", drills[i])))
+    for delay, reply in replies {
+      expect reply.contains("\"at\":{17 + delay}.519,")
+      expect reply.contains("\"warning\":{17 - delay}.520}")
+    }
+  })
+}
+
 // No known request causes a panic, so this plants one in those with the id "poison".
 type PoisonedUdp {}
 
