@@ -1,11 +1,16 @@
 # Notes
 
 ## Open questions about the spec
-- **Is `"alert":null` a request with no alert?** Taken as yes, as `"id":null` is one with no `id`.
-  A null inside an `alert` makes the request `invalid`.
+- **What should happen when corrections would put the slow wave before the fast one?** Adding 4 s to
+  P alone, 6 km from the README's source, would give a `p` of 7.598 and an `s` of 6.300, against
+  rule 4. Taken as: the slow wave is held back to the fast one's time, so both are 7.598 and the gap
+  is 0. That goes for a sensor too. The `warning` there is then longer than the S correction alone
+  would make it. Refusing the place instead would break rule 2.
 
 ## Rules that must always hold
-1. The time that I'm given is the earliest of the paths that the model allows at that distance.
+1. The time that I'm given is the earliest of the paths that the model allows at that distance, to
+   the millisecond, plus that place's correction for that wave. It's 0 if it would be below 0, and a
+   slow wave that would come before the fast one comes with it (rule 4).
 2. I'm never given a time for a source or a station outside the model's range, and I'm never refused
    for one that's inside it.
 3. Each station that I ask about is answered once, or else counted as omitted, if my request can be
@@ -20,6 +25,10 @@
    many of them fit never change `at`.
 8. A warning is exactly the difference between the `s` and the `at` that I'm shown, and I'm never
    shown one without an alert.
+9. A station's corrections change only its own answer's times. They never move `at`, even if a
+   sensor has the same name.
+10. A sensor reports at exactly the time that a station with the same place and corrections would be
+    shown, plus its own delay.
 
 ## Other rules
 - A station that's out of range is refused, and the other stations still get their times. A source
@@ -30,13 +39,19 @@
   from the epicenter to a station or a sensor, all given in the model's file.
 - A model has at most 2,000 layers. With any model that's accepted, a request with 500 sensors and a
   full reply is answered within the time limit of 10 s.
-- Stations and sensors have no height: they all stand on the model's surface.
+- Stations and sensors have no height: they all stand on the model's surface. A correction changes
+  neither `km` nor what's in range.
+- Corrections can change how many digits an answer has, and how long its request is, and so what
+  fits in the reply.
 - There's no limit on a sender's pace. A flood can't change an answer (rule 5), but can delay it or
   crowd it out, and someone who forges my address can have replies sent to me (rule 6).
 - One station or sensor that can't be read makes its request `invalid`, and no station is answered
   or counted as omitted.
 - `needed` is written without a point or an exponent, so `2.0` is `invalid`. So is a number in
-  quotes, even a delay.
+  quotes, even a delay or a correction.
+- `"alert":null` is a request with no alert, as `"id":null` is one with no `id`. A null inside an
+  `alert`, or as a correction, makes the request `invalid`.
+- The wording of an `error` may change, and it may suggest any field, `alert` included.
 - A datagram that can't be read gets no reply unless it has `"source"` or `"stations"` in it. Nor
   does one that starts with `{"status":`, as the server's own replies do.
 - A field that the protocol or the model's format doesn't have is an error, and isn't skipped.
