@@ -93,12 +93,12 @@ test "a null alert is no alert" {
   expect ask(plain.replace("]}", `],"alert":null}`)) == ask(plain)
 }
 
-test "a request with no alert isn't told about alerts, even if it has a field that's like one" {
+test "a complaint about a field that's like an alert suggests one" {
   field = each("alerts", "Alert", "aler")
-  expect ask("\{\"{field}\":1,\"source\":{source},\"stations\":[]}")
-    == `{"status":"invalid","error":"\"`
-      + field
-      + `\": line 1: the name at column 2 isn't allowed here"}`
+  expect ask("\{\"{field}\":1,\"source\":{source},\"stations\":[]}") == json.encode(Complaint {
+    id: none,
+    error: "\"{field}\": line 1: {field} isn't allowed here. Did you mean alert?",
+  })
 }
 
 test "a stray field that's like an alert is the one at fault, even after a good alert" {

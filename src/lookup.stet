@@ -50,21 +50,8 @@ fn checked_for_size(take reply: Text, room: Int) -> Text {
 fn complain(datagram: [u8], error: json.Error, room: Int) -> Text? {
   if not protocol.looks_like_request(datagram) { return none }
   id = readable_id(datagram)
-  explained = json.encode(Complaint { id, error: explain(datagram, error) })
+  explained = json.encode(Complaint { id, error: error.public_message() })
   if explained.size <= room { explained } else { json.encode(Complaint { id, error: none }) }
-}
-
-// The JSON reader suggests `alert` for an unknown field that's like it, but the reply to a request
-// with no alert has to stay as it was before there were alerts.
-fn explain(datagram: [u8], error: json.Error) -> Text {
-  message = error.public_message()
-  if not message.ends_with("Did you mean alert?") { return message }
-
-  _ = json.decode_strict<protocol.PlainRequest>(datagram, accepts_non_finite: false) catch plain {
-    if plain.path == error.path { return plain.public_message() }
-  }
-
-  message
 }
 
 // The id has to be one that a good request could have, but the rest may be any JSON.

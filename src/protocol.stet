@@ -45,9 +45,6 @@ pub data Request is Json {
   alert: AlertPlan? = none,
 }
 
-// Only read to word a complaint, so that a request with no alert isn't told about that field.
-pub data PlainRequest is Json { id: Name?, source: Source, stations: List<Station> }
-
 pub fn Request.station_names(self) -> List<Name> { @stations.map(station => station.name) }
 
 pub fn Request.sensor_names(self) -> List<Name> {
