@@ -87,8 +87,7 @@ fn reply_to(model: Model, request: Request, room: Int) -> Reply {
   // An answer is the one for its own station, and never makes the reply too large.
   claim every i, answer in result.answers {
     waves = waves_to(model, epicenter, request.source.depth_km, request.stations)
-    answer.outcome.value
-      == outcome_at(model, epicenter, waves, result.alert, request.stations[i].position())
+    answer.outcome.value == outcome_at(model, epicenter, waves, result.alert, request.stations[i])
   }
 
   claim if not result.answers.is_empty() { json.encode(result).size <= room }
@@ -97,7 +96,7 @@ fn reply_to(model: Model, request: Request, room: Int) -> Reply {
   claim if result.status is :ok and result.omitted > 0 {
     station = request.stations[result.answers.size]
     waves = waves_to(model, epicenter, request.source.depth_km, request.stations)
-    outcome = outcome_at(model, epicenter, waves, result.alert, station.position())
+    outcome = outcome_at(model, epicenter, waves, result.alert, station)
     json.encode(result.with_answer(station.name, outcome)).size > room
   }
 
@@ -146,7 +145,7 @@ fn reply_to(model: Model, request: Request, room: Int) -> Reply {
   reply.alert = asked.map(plan => alerts.decide(model, source.epicenter(), depth_km, plan))
   waves = waves_to(model, source.epicenter(), depth_km, stations)
   for station in stations {
-    outcome = outcome_at(model, source.epicenter(), waves, reply.alert, station.position())
+    outcome = outcome_at(model, source.epicenter(), waves, reply.alert, station)
     longer = reply.with_answer(station.name, outcome)
     if json.encode(longer).size <= room {
       reply = longer
@@ -212,29 +211,33 @@ fn outcome_at(
   epicenter: Position,
   waves: Waves?,
   alert: Alert?,
-  station: Position,
+  station: Station,
 ) -> Outcome {
-  claim (result is :ok(_)) == model.covers_station(epicenter, station)
+  spec place = station.position()
+  claim (result is :ok(_)) == model.covers_station(epicenter, place)
   claim if result is :refused(refusal) {
-    model.is_true_of_station(refusal.reason, epicenter, station)
+    model.is_true_of_station(refusal.reason, epicenter, place)
   }
 
   claim if result is :ok(arrivals) {
     waves is some(paths)
-      and arrivals.km == Kilometers.from_float(epicenter.km_to(station), :half_even)
-      and arrivals.p == paths.p.first_arrival(epicenter.km_to(station))
-      and arrivals.s == paths.s.first_arrival(epicenter.km_to(station))
+      and arrivals.km == Kilometers.from_float(epicenter.km_to(place), :half_even)
+      and (arrivals.p, arrivals.s) == station.corrections().applied_to(
+        paths.p.first_arrival(epicenter.km_to(place)),
+        paths.s.first_arrival(epicenter.km_to(place)),
+      )
       and arrivals.gap == arrivals.s - arrivals.p
   }
 
-  distance = model.station_distance(epicenter, station) catch reason {
+  distance = model.station_distance(epicenter, station.position()) catch reason {
     return :refused(Refusal { reason })
   }
 
   km = Kilometers.from_float(distance, :half_even) else panic("a distance on Earth is finite")
   paths = waves else panic("the paths are found if any station is in range")
-  p = paths.p.first_arrival(distance)
-  s = paths.s.first_arrival(distance)
+  model_p = paths.p.first_arrival(distance)
+  p = station.corrections().p_time(model_p)
+  s = station.corrections().s_time(paths.s.first_arrival(distance), () => model_p)
   warning = if alert is some(:ok(broadcast)) { s - broadcast.at } else { none }
   :ok(Arrivals { km, p, s, gap: s - p, warning })
 }

@@ -9,9 +9,11 @@ const source = Source { lat: 16.0, lon: -99.0, depth_km: 12.0 }
 type Latitude = Int where 13 <= it <= 23
 type StationCount = Int where 0 <= it <= 120
 
-// Sends a request as a client would, checks the size of the reply, and reads it.
+// Sends a request as a client would, checks the size of the reply, and reads it. Corrections of 0
+// are left out, since they'd only give the reply more room.
 fn exchange(request: Request) -> Reply {
-  datagram = json.encode(request)
+  datagram = json.encode(request).replace(`,"p_correction_s":0.000,"s_correction_s":0.000`, "")
+  expect not datagram.contains("correction")
   reply = respond(samples.model(), datagram) else panic("a request gets a reply")
   expect reply.size <= 1232 and reply.size <= 3 * datagram.size
   json.decode_strict<Reply>(reply)

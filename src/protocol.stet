@@ -1,6 +1,7 @@
 // What requests and replies hold. Each is one JSON object, in one datagram.
 import format
 import json { Json }
+import ./corrections { CorrectionSeconds, Corrections }
 import ./earth { Position }
 import ./model { OutOfRange }
 import ./rays { Seconds, Wave }
@@ -9,21 +10,44 @@ pub type Name = Text where 1 <= it.size <= 64
 pub type Kilometers = Decimal(3)
 
 pub data Source { lat: F64, lon: F64, depth_km: F64 }
-pub data Station { name: Name, lat: F64, lon: F64 }
 
 pub type DelaySeconds = Seconds where 0 <= it <= 600
 pub data Delay { seconds: DelaySeconds = 0 }
 
-// A plain Decimal would be read from a string too, and a float would round away a tiny fraction.
 pub Delay is StandIn {
   rejection = "must be 0 to 600 seconds, with no fraction of a millisecond"
 
   fn stand_in(self) -> json.RawJson { json.encode_raw(@seconds) }
 
   fn from_stand_in(take value: json.RawJson) -> Delay? {
-    if value.text().starts_with(`"`) { return none }
-    Delay { seconds: try json.try_decode<DelaySeconds>(value.text()) }
+    Delay { seconds: try DelaySeconds.of(try exact_seconds(value)) }
   }
+}
+
+pub data Correction { seconds: CorrectionSeconds = 0 }
+
+pub Correction is StandIn {
+  rejection = "must be -10 to 10 seconds, with no fraction of a millisecond"
+
+  fn stand_in(self) -> json.RawJson { json.encode_raw(@seconds) }
+
+  fn from_stand_in(take value: json.RawJson) -> Correction? {
+    Correction { seconds: try CorrectionSeconds.of(try exact_seconds(value)) }
+  }
+}
+
+// A plain Decimal would be read from a string too, and a float would round away a tiny fraction.
+fn exact_seconds(value: json.RawJson) -> Seconds? {
+  if value.text().starts_with(`"`) { return none }
+  json.try_decode<Seconds>(value.text())
+}
+
+pub data Station {
+  name: Name,
+  lat: F64,
+  lon: F64,
+  p_correction_s: Correction = Correction {},
+  s_correction_s: Correction = Correction {},
 }
 
 pub data Sensor { name: Name, lat: F64, lon: F64, delay_s: Delay = Delay {} }
@@ -55,6 +79,10 @@ pub fn Request.sensor_names(self) -> List<Name> {
 pub fn Source.epicenter(self) -> Position { Position { lat: @lat, lon: @lon } }
 pub fn Station.position(self) -> Position { Position { lat: @lat, lon: @lon } }
 pub fn Sensor.position(self) -> Position { Position { lat: @lat, lon: @lon } }
+
+pub fn Station.corrections(self) -> Corrections {
+  Corrections { p: @p_correction_s.seconds, s: @s_correction_s.seconds }
+}
 
 // `sensor` is the one that set the alert off, and `skipped` counts those that are out of range.
 pub data Broadcast { at: Seconds, sensor: Name?, skipped: Size }

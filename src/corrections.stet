@@ -1,0 +1,26 @@
+// Turns the model's times into a place's own. Stations and sensors both get theirs from here.
+import ./rays { Seconds }
+
+pub type CorrectionSeconds = Seconds where -10 <= it <= 10
+
+// What one place adds to each wave's time, for its height or its soil.
+pub data Corrections { p: CorrectionSeconds, s: CorrectionSeconds }
+
+pub fn Corrections.p_time(self, model_p: Seconds) -> Seconds { max(model_p + @p, 0) }
+
+// The slow wave never comes before the fast one, so where the corrections would put it first, it's
+// held back. The fast wave is costly to time, so `model_p` is called only if that could happen.
+pub fn Corrections.s_time(self, model_s: Seconds, model_p: fn() -> Seconds) -> Seconds {
+  s = max(model_s + @s, 0)
+  if @could_swap_waves() { max(s, @p_time(model_p())) } else { s }
+}
+
+// The model's own times are in order, so they stay that way unless P is put off more than S.
+pub fn Corrections.could_swap_waves(self) -> Bool { @p > @s }
+
+// The fast and slow waves' times at this place, as the claims state them.
+pub spec fn Corrections.applied_to(self, model_p: Seconds, model_s: Seconds) -> (Seconds, Seconds) {
+  p = if model_p + @p < 0 { 0 } else { model_p + @p }
+  s = if model_s + @s < 0 { 0 } else { model_s + @s }
+  (p, if s < p and @s < @p { p } else { s })
+}

@@ -1,0 +1,159 @@
+// Requests with corrections, as a client writes them, and the replies that the example model gives.
+import json
+import ./lookup
+import ./protocol { Arrivals, Complaint, Reply }
+import ./samples
+
+const source = `{"lat":16.35,"lon":-98.22,"depth_km":20}`
+
+// The times are the model's own.
+table Site | label: Str | place: Str                 | p: Seconds | s: Seconds {
+  cdmx     | "CDMX"     | `"lat":19.43,"lon":-99.13` | 50.710     | 87.702
+  near     | "Near"     | `"lat":16.4,"lon":-98.2`   | 3.598      | 6.300
+  a        | "A"        | `"lat":16.34,"lon":-98.05` | 4.653      | 8.145
+  b        | "B"        | `"lat":16.69,"lon":-98.41` | 8.064      | 14.098
+  c        | "C"        | `"lat":16.6,"lon":-99`     | 14.818     | 25.833
+}
+
+// Writes a station or a sensor. Each of the other arguments is a field's JSON.
+fn Site.json(self, p: Str? = none, s: Str? = none, name: Str? = none) -> Text {
+  var fields = "\"name\":\"{name else @label}\",{@place}"
+  if p is some(value) { fields.add(",\"p_correction_s\":{value}") }
+  if s is some(value) { fields.add(",\"s_correction_s\":{value}") }
+  "\{{fields}}"
+}
+
+const corrected_stations = "{Site.cdmx.json("0.309", "0.543")},{Site.near.json()}"
+
+fn request(stations: Str, more_fields: Str = "") -> Text {
+  "\{\"source\":{source},\"stations\":[{stations}]{more_fields}}"
+}
+
+fn ask(datagram: Str) -> Text {
+  reply = lookup.respond(samples.example_model(), datagram) else panic("a request gets a reply")
+  expect reply.size <= min(1232, 3 * datagram.size)
+  reply
+}
+
+fn reply_to(datagram: Str) -> Reply { json.decode_strict<Reply>(ask(datagram)) }
+
+fn arrivals(reply: Reply) -> List<Arrivals> {
+  reply.answers.map(answer => {
+    :ok(times) = answer.outcome.value else panic("the station is in range")
+    times
+  })
+}
+
+// Returns each station's `p`, `s` and `gap`.
+fn times_at(stations: Str) -> List<(Seconds, Seconds, Seconds)> {
+  arrivals(reply_to(request(stations))).map(times => (times.p, times.s, times.gap))
+}
+
+test "a station's corrections are added to its own times, and a null alert changes nothing" {
+  expect ask(request(corrected_stations, each("", `,"alert":null`)))
+    == `{"status":"ok","answers":[`
+      + `{"status":"ok","name":"CDMX","km":355.756,"p":51.019,"s":88.245,"gap":37.226},`
+      + `{"status":"ok","name":"Near","km":5.955,"p":3.598,"s":6.300,"gap":2.702}],"omitted":0}`
+}
+
+test "stations at one place each have their own corrections, and a missing one is 0" {
+  stations = [
+    Site.cdmx.json(p: "-0.25", name: "1"),
+    Site.cdmx.json(s: "1.5", name: "2"),
+    Site.cdmx.json("-10", "10", name: "3"),
+    Site.cdmx.json("0", "0", name: "4"),
+  ]
+  expect times_at(stations.join(",")) == [
+    (50.460, 87.702, 37.242),
+    (50.710, 89.202, 38.492),
+    (40.710, 97.702, 56.992),
+    (50.710, 87.702, 36.992),
+  ]
+}
+
+test "a time that would be below 0 is 0" {
+  expect times_at(Site.near.json("-4", "-1")) == [(0, 5.300, 5.300)]
+  expect times_at(Site.near.json("-3.597", "-1")) == [(0.001, 5.300, 5.299)]
+  expect ask(request(Site.near.json(each("-10", "-3.598"), each("-10", "-6.3"))))
+    .contains(`"p":0.000,"s":0.000,"gap":0.000}`)
+}
+
+test "corrections don't bring a station into range" {
+  outside = Site.near.json("-4", "-1").replace(Site.near.place, `"lat":32.51,"lon":-117.04`)
+  expect ask(request(outside))
+    .contains(`[{"status":"refused","name":"Near","reason":"outside_region"}]`)
+}
+
+test "a slow wave that its corrections would put first comes with the fast one" {
+  expect times_at(Site.near.json(p: "2.701")) == [(6.299, 6.300, 0.001)]
+  expect times_at(Site.near.json(p: "2.702")) == [(6.300, 6.300, 0)]
+  expect times_at(Site.near.json(p: "2.703")) == [(6.301, 6.301, 0)]
+  expect times_at(Site.near.json(p: "4")) == [(7.598, 7.598, 0)]
+  expect times_at(Site.near.json(s: "-10")) == [(3.598, 3.598, 0)]
+}
+
+test "whatever the corrections, they're added exactly unless that would break the times' order" (
+  site: Site,
+  corrections: Corrections,
+) {
+  [(p, s, gap)] =
+    times_at(site.json("{corrections.p}", "{corrections.s}")) else panic("the station is answered")
+  expect 0 <= p <= s and gap == s - p
+
+  (sum_p, sum_s) = (site.p + corrections.p, site.s + corrections.s)
+  expect p == if sum_p < 0 { 0 } else { sum_p }
+  expect s == if sum_s < p { p } else { sum_s }
+}
+
+test "a correction may be any whole number of milliseconds within 10 seconds, however it's written" {
+  spellings: List<(Text, Seconds)> = [
+    ("10", 60.710),
+    ("-1E1", 40.710),
+    ("-0", 50.710),
+    ("-0.0", 50.710),
+    ("-1e-3", 50.709),
+    ("1.00500", 51.715),
+    (" 0.3 ", 51.010),
+  ]
+  for (spelling, p) in spellings { expect times_at(Site.cdmx.json(p: spelling))[0].0 == p }
+}
+
+const bad_corrections: List<Text> = [
+  "10.001",
+  "-10.001",
+  "0.0005",
+  `"0.3"`,
+  "null",
+  "-1e-999",
+  "1e999",
+  "true",
+  "[0.3]",
+]
+
+// Checks that the request gets a complaint about that field, under its own id, and returns it.
+fn complaint_about(datagram: Str, path: Str) -> Text {
+  complaint = json.decode_strict<Complaint>(ask(`{"id":"drill",` + datagram[1..]))
+  expect complaint.status == "invalid" and complaint.id == "drill"
+  error = complaint.error else panic("there's room to say why")
+  expect error.starts_with("\"{path}\": ")
+  error
+}
+
+test "a station's correction that can't be used makes its request invalid, and is named" {
+  for value in bad_corrections {
+    for (station, field) in [(Site.a.json(p: value), "p"), (Site.a.json(s: value), "s")] {
+      expect complaint_about(request(station), "stations[0].{field}_correction_s")
+        .ends_with("must be -10 to 10 seconds, with no fraction of a millisecond")
+    }
+  }
+}
+
+test "a source can't have a correction" {
+  datagram = request(corrected_stations).replace(`:20}`, `:20,"p_correction_s":0.3}`)
+  _ = complaint_about(datagram, "source.p_correction_s")
+}
+
+test "a request with corrections is told that `alerts` may be meant for `alert`" {
+  expect complaint_about(request(corrected_stations, `,"alerts":{}`), "alerts")
+    .ends_with("Did you mean alert?")
+}
