@@ -1,10 +1,15 @@
 // Works out when the alert goes out. Nothing here sees a request's stations.
+import ./corrections { Corrections }
 import ./earth { Position }
-import ./model { Depth, Model }
+import ./model { Depth, Distance, Model }
 import ./protocol { Alert, AlertPlan, Broadcast, Name, Sensor, Shortfall }
 import ./rays { Paths, Seconds }
 
 data Report { time: Seconds, sensor: Name }
+
+// The paths of the wave that sets the sensors off. Finding paths is costly, so the slow wave has
+// the fast one's with it only if some sensor's corrections could swap the two.
+type SensorPaths = p(Paths) | s(Paths, Paths?)
 
 // The sensors have to have different names, or one would be counted twice.
 pub fn decide(model: Model, epicenter: Position, depth_km: Depth, plan: AlertPlan) -> Alert {
@@ -17,7 +22,7 @@ pub fn decide(model: Model, epicenter: Position, depth_km: Depth, plan: AlertPla
 
   // One delay before it goes out, enough have reported, and a millisecond sooner too few had.
   claim if result is :ok(sent) {
-    wave = Paths(model.layers, plan.wave, depth_km)
+    wave = paths_for(model, depth_km, plan)
     moment = sent.at - plan.delay_s.seconds
     reported_by(model, epicenter, wave, plan.sensors, moment.units) >= plan.needed
       and reported_by(model, epicenter, wave, plan.sensors, moment.units - 1) < plan.needed
@@ -25,7 +30,7 @@ pub fn decide(model: Model, epicenter: Position, depth_km: Depth, plan: AlertPla
 
   // It names a sensor that reported at that moment.
   claim if result is :ok(sent) {
-    wave = Paths(model.layers, plan.wave, depth_km)
+    wave = paths_for(model, depth_km, plan)
     any sensor in plan.sensors {
       sent.sensor == sensor.name
         and report_from(model, epicenter, wave, sensor) is some(report)
@@ -33,7 +38,7 @@ pub fn decide(model: Model, epicenter: Position, depth_km: Depth, plan: AlertPla
     }
   }
 
-  paths = Paths(model.layers, plan.wave, depth_km)
+  paths = paths_for(model, depth_km, plan)
   reports = reports_from(model, epicenter, paths, plan.sensors)
   skipped = plan.sensors.size - reports.size
   if reports.size < plan.needed { return :too_few(Shortfall { skipped }) }
@@ -64,7 +69,7 @@ pub proof fn order_of_sensors_is_ignored(
       and decide(model, epicenter, depth_km, shuffled) returns reordered
       and alert is :ok(sent)
       and reordered is :ok(other) {
-    paths = Paths(model.layers, plan.wave, depth_km)
+    paths = paths_for(model, depth_km, plan)
     ms = (sent.at - plan.delay_s.seconds).units
     other_ms = (other.at - plan.delay_s.seconds).units
     no_fewer_later(model, epicenter, paths, plan.sensors, shuffled.sensors, ms, other_ms - 1)
@@ -75,7 +80,7 @@ pub proof fn order_of_sensors_is_ignored(
 proof fn no_fewer_later(
   model: Model,
   epicenter: Position,
-  paths: Paths,
+  paths: SensorPaths,
   a: [Sensor],
   b: [Sensor],
   ms: Int,
@@ -95,7 +100,7 @@ spec fn count_in_range(model: Model, epicenter: Position, sensors: [Sensor]) -> 
 spec fn reported_by(
   model: Model,
   epicenter: Position,
-  paths: Paths,
+  paths: SensorPaths,
   sensors: [Sensor],
   ms: Int,
 ) -> Int {
@@ -104,10 +109,17 @@ spec fn reported_by(
   })
 }
 
+fn paths_for(model: Model, depth_km: Depth, plan: AlertPlan) -> SensorPaths {
+  paths = Paths(model.layers, plan.wave, depth_km)
+  if plan.wave is :p { return :p(paths) }
+  needs_fast = plan.sensors.any(sensor => sensor.corrections().could_swap_waves())
+  :s(paths, if needs_fast { Paths(model.layers, :p, depth_km) } else { none })
+}
+
 fn reports_from(
   model: Model,
   epicenter: Position,
-  paths: Paths,
+  paths: SensorPaths,
   sensors: [Sensor],
 ) -> List<Report> {
   claim result.size == count_in_range(model, epicenter, sensors)
@@ -120,15 +132,25 @@ fn reports_from(
 }
 
 // Returns none for a sensor that's out of range.
-fn report_from(model: Model, epicenter: Position, paths: Paths, sensor: Sensor) -> Report? {
+fn report_from(model: Model, epicenter: Position, paths: SensorPaths, sensor: Sensor) -> Report? {
   claim (result is not none) == model.covers_station(epicenter, sensor.position())
   claim if result is some(report) {
-    arrival = paths.first_arrival(epicenter.km_to(sensor.position()))
+    arrival = paths.time_at(epicenter.km_to(sensor.position()), sensor.corrections())
     report.sensor == sensor.name and report.time == arrival + sensor.delay_s.seconds
   }
 
   km = model.station_distance(epicenter, sensor.position()) catch _ { return none }
-  Report { time: paths.first_arrival(km) + sensor.delay_s.seconds, sensor: sensor.name }
+  arrival = paths.time_at(km, sensor.corrections())
+  Report { time: arrival + sensor.delay_s.seconds, sensor: sensor.name }
+}
+
+fn SensorPaths.time_at(self, km: Distance, corrections: Corrections) -> Seconds {
+  match self {
+    :p(fast) => corrections.p_time(fast.first_arrival(km))
+    :s(slow, fast) => corrections.s_time(slow.first_arrival(km), () => {
+      (fast else panic("the fast wave's paths are found if a sensor needs them")).first_arrival(km)
+    })
+  }
 }
 
 // Counts from 1, in order of time and then of name.

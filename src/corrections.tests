@@ -1,7 +1,8 @@
 // Requests with corrections, as a client writes them, and the replies that the example model gives.
 import json
 import ./lookup
-import ./protocol { Arrivals, Complaint, Reply }
+import ./protocol { Alert, Arrivals, Broadcast, Complaint, DelaySeconds, Name, Reply }
+import ./rays { Wave }
 import ./samples
 
 const source = `{"lat":16.35,"lon":-98.22,"depth_km":20}`
@@ -156,4 +157,111 @@ test "a source can't have a correction" {
 test "a request with corrections is told that `alerts` may be meant for `alert`" {
   expect complaint_about(request(corrected_stations, `,"alerts":{}`), "alerts")
     .ends_with("Did you mean alert?")
+}
+
+fn drill(sensors: Str, options: Str, stations: Str = corrected_stations) -> Text {
+  request(stations, ",\"alert\":\{\"sensors\":[{sensors}],{options}}")
+}
+
+fn around(a: Str = Site.a.json(), b: Str = Site.b.json()) -> Text { "{Site.c.json()},{a},{b}" }
+
+fn delayed(sensor: Str, delay: DelaySeconds) -> Text {
+  "{sensor.trim_suffix("}")},\"delay_s\":{delay}}"
+}
+
+fn goes_out(at: Seconds, sensor: Name, skipped: Size = 0) -> Alert {
+  :ok(Broadcast { at, sensor, skipped })
+}
+
+fn warnings(reply: Reply) -> List<Seconds?> { arrivals(reply).map(times => times.warning) }
+
+test "a sensor's correction for the wave that sets it off moves the alert" {
+  sensors = around(b: Site.b.json("0.4", "0.7"))
+  fast = reply_to(drill(sensors, `"needed":2,"delay_s":3`))
+  expect fast.alert == goes_out(11.464, "B") and warnings(fast) == [76.781, -5.164]
+
+  slow = reply_to(drill(sensors, `"needed":2,"delay_s":3,"wave":"s"`))
+  expect slow.alert == goes_out(17.798, "B") and warnings(slow) == [70.447, -11.498]
+}
+
+test "the reports are ordered after their corrections and delays" {
+  sensors = around(a: delayed(Site.a.json("1", "1.7"), 2.5))
+  expect reply_to(drill(sensors, `"needed":1,"delay_s":3`)).alert == goes_out(11.064, "B")
+  expect reply_to(drill(sensors, `"needed":2,"delay_s":3`)).alert == goes_out(11.153, "A")
+
+  tied = around(b: Site.b.json(p: "-3.411", name: "0"))
+  expect reply_to(drill(tied, `"needed":1`)).alert == goes_out(4.653, "0")
+  expect reply_to(drill(tied, `"needed":2`)).alert == goes_out(4.653, "A")
+}
+
+test "a sensor's time is raised to 0 before its delay is added" {
+  sensors = around(a: delayed(Site.a.json(p: "-5"), 2))
+  expect reply_to(drill(sensors, `"needed":1,"delay_s":3`)).alert == goes_out(5, "A")
+}
+
+test "a sensor's slow wave is held back to its fast one, and the other sensors' aren't" {
+  sensors = around(a: Site.a.json(p: "4"))
+  expect reply_to(drill(sensors, `"needed":1,"wave":"s"`)).alert == goes_out(8.653, "A")
+  expect reply_to(drill(sensors, `"needed":2,"wave":"s"`)).alert == goes_out(14.098, "B")
+}
+
+test "corrections don't bring a sensor into range" {
+  too_far = Site.a.json("-10", "-10").replace(Site.a.place, `"lat":21,"lon":-105`)
+  expect reply_to(drill(around(a: too_far), `"needed":1`)).alert == goes_out(8.064, "B", skipped: 1)
+}
+
+test "a station and a sensor with the same name don't share their corrections" {
+  (options, corrected) = (`"needed":2,"delay_s":3`, Site.b.json("0.4", "0.7"))
+  reply = reply_to(drill(around(), options, corrected))
+  expect reply.alert == goes_out(11.064, "B")
+  expect arrivals(reply).map(times => (times.p, times.s, times.gap)) == [(8.464, 14.798, 6.334)]
+  expect warnings(reply) == [3.734]
+
+  expect ask(drill(around(b: corrected), options, Site.b.json()))
+    .contains(`"p":8.064,"s":14.098,"gap":6.034,"warning":2.634}`)
+}
+
+test "a station's corrections change nothing in a reply but its own times" (
+  corrections: Corrections,
+  wave: Wave,
+) {
+  options = "\"needed\":2,\"wave\":\"{wave.name}\""
+  plain = reply_to(drill(around(), options, around()))
+  station = Site.b.json("{corrections.p}", "{corrections.s}")
+  reply = reply_to(drill(around(), options, around(b: station)))
+  expect Reply { ..reply, answers: plain.answers } == plain
+  expect reply.answers[..2] == plain.answers[..2] and arrivals(reply)[2].km == arrivals(plain)[2].km
+}
+
+data Twin { site: Site, corrections: Corrections, delay: DelaySeconds }
+type Twins = List<Twin> where it.size <= 6
+
+test "each sensor reports at the time that's shown for a station like it, plus its delay" (
+  twins: Twins,
+  wave: Wave,
+) {
+  stations = List.filled_by(twins.size, i => {
+    twins[i].site.json("{twins[i].corrections.p}", "{twins[i].corrections.s}", "{i}")
+  })
+
+  sensors = List.filled_by(twins.size, i => delayed(stations[i], twins[i].delay)).join(",")
+  shown = times_at(stations.join(",")).map(((p, s, _)) => if wave is :p { p } else { s })
+  reports = List.filled_by(twins.size, i => (shown[i] + twins[i].delay, i)).sorted()
+  for earlier, (time, i) in reports {
+    options = "\"needed\":{earlier + 1},\"wave\":\"{wave.name}\""
+    expect reply_to(drill(sensors, options, stations: "")).alert == goes_out(time, "{i}")
+  }
+}
+
+test "a sensor's correction that can't be used makes its request invalid, and is named" {
+  for value in bad_corrections {
+    for (sensor, field) in [(Site.a.json(p: value), "p"), (Site.a.json(s: value), "s")] {
+      datagram = drill(around(a: sensor), `"needed":2`)
+      _ = complaint_about(datagram, "alert.sensors[1].{field}_correction_s")
+    }
+  }
+}
+
+test "the alert itself can't have a correction" {
+  _ = complaint_about(drill(around(), `"needed":2,"p_correction_s":0.3`), "alert.p_correction_s")
 }

@@ -50,7 +50,15 @@ pub data Station {
   s_correction_s: Correction = Correction {},
 }
 
-pub data Sensor { name: Name, lat: F64, lon: F64, delay_s: Delay = Delay {} }
+pub data Sensor {
+  name: Name,
+  lat: F64,
+  lon: F64,
+  p_correction_s: Correction = Correction {},
+  s_correction_s: Correction = Correction {},
+  delay_s: Delay = Delay {},
+}
+
 pub type Sensors = List<Sensor> where it.size <= 500
 pub type Needed = Int where 1 <= it <= 500
 
@@ -81,6 +89,10 @@ pub fn Station.position(self) -> Position { Position { lat: @lat, lon: @lon } }
 pub fn Sensor.position(self) -> Position { Position { lat: @lat, lon: @lon } }
 
 pub fn Station.corrections(self) -> Corrections {
+  Corrections { p: @p_correction_s.seconds, s: @s_correction_s.seconds }
+}
+
+pub fn Sensor.corrections(self) -> Corrections {
   Corrections { p: @p_correction_s.seconds, s: @s_correction_s.seconds }
 }
 
