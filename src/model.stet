@@ -17,7 +17,7 @@ pub data Layer { top_km: Depth, p_km_s: Speed, s_km_s: Speed }
   where s_km_s <= max_speed_ratio * p_km_s, "must have an s_km_s at least 1% below its p_km_s"
 
 // A request's work grows with the square of the number of layers. With the most that's allowed, the
-// largest drill takes under three seconds, and a request is stopped after ten.
+// largest drill takes under five seconds, and a request is stopped after ten.
 pub type Layers = List<Layer>
   where it.size <= 2000, "must have at most 2000 layers",
     are_stacked(it), "must start at a top_km of 0, and each be deeper than the one before"

@@ -86,7 +86,7 @@ fn fine_model(layer_count: Int) -> Text {
 }
 
 // These layers' heights are subnormal floats, which many processors take much longer over.
-fn thinnest_model() -> Text {
+pub fn thinnest_model() -> Text {
   model_of(List.filled_by(2000, i => layer(F64(i) * 1e-312, 5.0 + F64(i) / 1000.0)))
 }
 
@@ -148,6 +148,28 @@ fn check_largest_drill(port: net.Port, model: [u8]) {
   check_stops(server)
 }
 
+// With these corrections both waves are timed at each of the 500 sensors. The stations have the
+// same ones, so the slow wave gets to them just as the alert goes out.
+pub fn check_largest_corrected_drill(port: net.Port, model: [u8], depth_km: Int) {
+  io.save("model.json", model)
+  server = start_server(port)
+  if Exec.stream(server, :output)?.next() is none { panic("the server didn't start") }
+
+  drill = request("drill", 705)
+    .replace(`"depth_km":20`, "\"depth_km\":{depth_km}")
+    .replace("]}", `],"alert":{"needed":500,"wave":"s","sensors":[` + places(500) + "]}}")
+    .replace("-99}", `-99,"s_correction_s":-9}`)
+  client = connect(port)
+  send(client, drill + " ".repeat(largest_datagram - drill.size))
+  reply = receive_reply(client)
+  check_answers(reply, "drill", 705)
+  for answer in reply.at("answers").items() {
+    if answer.at("warning").float() != 0.0 { panic("a warning is wrong") }
+  }
+
+  check_stops(server)
+}
+
 fn check_stops(server: exec.Child) {
   if exec.stop(server, :term, 10s) is not :exited(0) { panic("the server didn't stop cleanly") }
 }
@@ -179,4 +201,8 @@ fn main() {
   check_largest_drill(port, example_model)
   check_largest_drill(port, fine_model(2000))
   check_largest_drill(port, thinnest_model())
+
+  check_largest_corrected_drill(port, example_model, depth_km: 20)
+  check_largest_corrected_drill(port, fine_model(2000), depth_km: 150)
+  check_largest_corrected_drill(port, thinnest_model(), depth_km: 0)  // slow/ has a deep source.
 }
