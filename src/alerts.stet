@@ -47,6 +47,26 @@ pub fn decide(model: Model, epicenter: Position, depth_km: Depth, plan: AlertPla
   :ok(Broadcast { at: trigger.time + plan.delay_s.seconds, sensor: trigger.sensor, skipped })
 }
 
+// A sensor reports at the time that a station like it would be shown, plus its own delay. The
+// claims of `outcome_at` in lookup.stet give a station's times in the same terms.
+pub proof fn sensors_are_timed_like_stations(
+  model: Model,
+  epicenter: Position,
+  depth_km: Depth,
+  plan: AlertPlan,
+) {
+  claim every sensor in plan.sensors {
+    if report_from(model, epicenter, paths_for(model, depth_km, plan), sensor) is some(report) {
+      km = epicenter.km_to(sensor.position())
+      (p, s) = sensor.corrections().applied_to(
+        Paths(model.layers, :p, depth_km).first_arrival(km),
+        Paths(model.layers, :s, depth_km).first_arrival(km),
+      )
+      report.time == sensor.delay_s.seconds + if plan.wave is :p { p } else { s }
+    }
+  }
+}
+
 pub proof fn order_of_sensors_is_ignored(
   model: Model,
   epicenter: Position,
@@ -110,6 +130,11 @@ spec fn reported_by(
 }
 
 fn paths_for(model: Model, depth_km: Depth, plan: AlertPlan) -> SensorPaths {
+  // The fast wave's paths are left out only if no sensor needs them.
+  claim if result is :s(_, none) {
+    every sensor in plan.sensors { not sensor.corrections().could_swap_waves() }
+  }
+
   paths = Paths(model.layers, plan.wave, depth_km)
   if plan.wave is :p { return :p(paths) }
   needs_fast = plan.sensors.any(sensor => sensor.corrections().could_swap_waves())

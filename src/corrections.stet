@@ -20,6 +20,13 @@ pub fn Corrections.could_swap_waves(self) -> Bool { @p > @s }
 
 // The fast and slow waves' times at this place, as the claims state them.
 pub spec fn Corrections.applied_to(self, model_p: Seconds, model_s: Seconds) -> (Seconds, Seconds) {
+  // No time is negative, and no corrections put the slow wave first.
+  claim result.0 >= 0 and result.1 >= 0
+  claim if model_p <= model_s { result.0 <= result.1 }
+
+  // A place with no corrections gets the model's own times.
+  claim if @p == 0 and @s == 0 and model_p >= 0 and model_s >= 0 { result == (model_p, model_s) }
+
   p = if model_p + @p < 0 { 0 } else { model_p + @p }
   s = if model_s + @s < 0 { 0 } else { model_s + @s }
   (p, if s < p and @s < @p { p } else { s })
