@@ -34,3 +34,41 @@ otherwise, the README's source and places.
    sensors each, sent without waiting for replies, 11 were answered. On a model of 2,000 layers, a
    small request waited 2 s behind six such drills, and 21 s with the thinnest layers. Is it enough
    that clients ask again?
+
+## 2027-01-07, at c47fb23: no bug found
+
+Tried on the built server, mostly where the review above didn't look:
+
+- About 120,000 corrections and delays, against exact fractions: every millisecond from -10 to 10,
+  long runs of zeros, tiny fractions, and values and exponents that would wrap at 32, 64 or 128 bits.
+- 2,296 places on 60 models, against a 60-digit calculation, at and beside each critical distance,
+  with sources on a boundary and one float to either side. All were right to the nearest
+  millisecond, and cutting each layer into three of the same speed changed no time.
+- What real clients send by mistake: byte-order marks, UTF-16, Latin-1, a trailing NUL, lists for
+  objects, wrong types, and names that differ only in their escapes. None was misread.
+- 300,000 good and bad datagrams, after which memory was still 3 MB. Also sitting idle, a closed
+  output, SIGINT, and a 12 s pause in the middle of a request, which was still answered.
+- Asking again until 1,000 stations were answered, with 500 sensors. Each was answered once, under
+  one `at`. That took 89 requests and 0.3 s, or 17 s on 2,000 layers.
+- 24 models of 2,000 layers, in search of a drill that reaches the 10 s limit. The slowest took 4.3 s.
+
+### For the owner to decide
+
+The four points above are still open. These too follow README.md and NOTES.md, and use the example
+model and the README's source and places.
+
+5. **An edited model is ignored until a restart, and no reply says which model it used.** With the
+   server running, set the third layer's P speed to 6.0 and the fourth's S speed to 4.4. The README's
+   drill still gives CDMX a `warning` of 76.638, and after a restart it gives 80.187. A client that
+   asks again for omitted stations across that restart mixes the two models. Should a reply name its
+   model?
+6. **Some mistaken requests get silence, which looks like a lost datagram.** A request with `"Source"`
+   and `"Stations"`, as Go and C# write them by default, gets no reply. Nor does one in UTF-16, or
+   with single quotes. README.md says "if no reply comes, ask again", which never helps here, and only
+   NOTES.md has the rule. Should these be `invalid`, or README.md mention them?
+7. **A correction that's too negative sends the alert as the earthquake starts.** With the one sensor
+   A, `needed` 1 and a `p_correction_s` of -5 (a slip for -0.5), `at` is 0.000, and Near gets a
+   `warning` of 6.300 in place of 2.147. The ticket asks for this floor, but with a delay added,
+   nothing in the reply shows that it was used. Should it?
+8. **`duplicate_names` doesn't say which name, or which list.** Sensors A, B and A get the same reply,
+   byte for byte, as stations CDMX and CDMX. With 500 sensors, should it name the repeat?
