@@ -1,11 +1,7 @@
 # Notes
 
 ## Open questions about the spec
-- **What should happen when corrections would put the slow wave before the fast one?** Adding 4 s to
-  P alone, 6 km from the README's source, would give a `p` of 7.598 and an `s` of 6.300, against
-  rule 4. Taken as: the slow wave is held back to the fast one's time, so both are 7.598 and the gap
-  is 0. That goes for a sensor too. The `warning` there is then longer than the S correction alone
-  would make it. Refusing the place instead would break rule 2.
+None.
 
 ## Rules that must always hold
 1. The time that I'm given is the earliest of the paths that the model allows at that distance, to
@@ -43,6 +39,9 @@
   neither `km` nor what's in range.
 - Corrections can change how many digits an answer has, and how long its request is, and so what
   fits in the reply.
+- Two sensors with different names may share a place, and count as two, since a site can have two
+  instruments.
+- A burst of requests may be lost, and clients ask again.
 - There's no limit on a sender's pace. A flood can't change an answer (rule 5), but can delay it or
   crowd it out, and someone who forges my address can have replies sent to me (rule 6).
 - One station or sensor that can't be read makes its request `invalid`, and no station is answered
@@ -62,4 +61,4 @@
 - Distances are measured on a sphere with a radius of 6,371 km, and then laid flat.
 - A source that's exactly on a boundary can send a head wave along that boundary.
 - A region can't cross the 180th meridian, and longitudes aren't wrapped, so 261 doesn't mean -99.
-- The model is read once, at the start.
+- An edited model takes effect at a restart, and no reply says which model it used.
