@@ -38,6 +38,11 @@ pub fn decide(model: Model, epicenter: Position, depth_km: Depth, plan: AlertPla
     }
   }
 
+  // `raised` counts just the reports that are later than the plain sum.
+  claim if result is :ok(sent) {
+    sent.raised == count_raised(model, epicenter, paths_for(model, depth_km, plan), plan.sensors)
+  }
+
   paths = paths_for(model, depth_km, plan)
   reports = reports_from(model, epicenter, paths, plan.sensors)
   skipped = plan.sensors.size - reports.size
@@ -45,6 +50,29 @@ pub fn decide(model: Model, epicenter: Position, depth_km: Depth, plan: AlertPla
 
   trigger = nth_report(reports, plan.needed)
   :ok(Broadcast { at: trigger.time + plan.delay_s.seconds, sensor: trigger.sensor, skipped })
+}
+
+// With no mark, each report behind `at` is exactly the model's time plus the correction and delay.
+pub proof fn unmarked_reports_are_exact(
+  model: Model,
+  epicenter: Position,
+  depth_km: Depth,
+  plan: AlertPlan,
+) {
+  claim if decide(model, epicenter, depth_km, plan) returns alert
+      and alert is :ok(sent)
+      and sent.raised == 0 {
+    every sensor in plan.sensors {
+      if report_from(model, epicenter, paths_for(model, depth_km, plan), sensor) is some(report) {
+        km = epicenter.km_to(sensor.position())
+        correction = if plan.wave is :p { sensor.p_correction_s } else { sensor.s_correction_s }
+        report.time
+          == Paths(model.layers, plan.wave, depth_km).first_arrival(km)
+            + correction.seconds
+            + sensor.delay_s.seconds
+      }
+    }
+  }
 }
 
 // A sensor reports at the time that a station like it would be shown, plus its own delay. The
@@ -127,6 +155,26 @@ spec fn reported_by(
   sensors.count(sensor => {
     report_from(model, epicenter, paths, sensor) is some(report) and report.time.units <= ms
   })
+}
+
+spec fn count_raised(
+  model: Model,
+  epicenter: Position,
+  paths: SensorPaths,
+  sensors: [Sensor],
+) -> Int {
+  sensors.count(sensor => {
+    report_from(model, epicenter, paths, sensor) is some(report)
+      and report.time.units > plain_sum_ms(paths, epicenter.km_to(sensor.position()), sensor)
+  })
+}
+
+// The model's time for the alert's wave, plus the sensor's correction for that wave and its delay.
+spec fn plain_sum_ms(paths: SensorPaths, km: Distance, sensor: Sensor) -> Int {
+  sensor.delay_s.seconds.units + match paths {
+    :p(fast) => fast.first_arrival(km).units + sensor.p_correction_s.seconds.units
+    :s(slow, _) => slow.first_arrival(km).units + sensor.s_correction_s.seconds.units
+  }
 }
 
 fn paths_for(model: Model, depth_km: Depth, plan: AlertPlan) -> SensorPaths {

@@ -229,6 +229,17 @@ fn outcome_at(
       and arrivals.gap == arrivals.s - arrivals.p
   }
 
+  // Unmarked times are exactly the model's plus the corrections, and a mark is never false.
+  claim if result is :ok(arrivals) and waves is some(paths) {
+    sum_p = paths.p.first_arrival(epicenter.km_to(place)) + station.p_correction_s.seconds
+    sum_s = paths.s.first_arrival(epicenter.km_to(place)) + station.s_correction_s.seconds
+    if arrivals.raised {
+      arrivals.p > sum_p or arrivals.s > sum_s
+    } else {
+      arrivals.p == sum_p and arrivals.s == sum_s
+    }
+  }
+
   distance = model.station_distance(epicenter, station.position()) catch reason {
     return :refused(Refusal { reason })
   }

@@ -96,8 +96,15 @@ pub fn Sensor.corrections(self) -> Corrections {
   Corrections { p: @p_correction_s.seconds, s: @s_correction_s.seconds }
 }
 
-// `sensor` is the one that set the alert off, and `skipped` counts those that are out of range.
-pub data Broadcast { at: Seconds, sensor: Name?, skipped: Size }
+pub data Broadcast {
+  at: Seconds,
+  sensor: Name?,     // the one that set the alert off
+  skipped: Size,     // how many sensors are out of range
+  raised: Size = 0,  // how many of the others had their time for the alert's wave raised
+}
+
+pub Broadcast is Json { omits_defaults = true }
+
 pub data Shortfall { skipped: Size }
 
 pub type Alert = ok(Broadcast) | too_few(Shortfall)
@@ -105,7 +112,8 @@ pub Alert is Json { tag = :member("status") }
 
 pub fn Alert.without_sensor(self) -> Alert {
   claim match self {
-    :ok(sent) => result == :ok(Broadcast { at: sent.at, sensor: none, skipped: sent.skipped })
+    :ok(sent) => result
+      == :ok(Broadcast { at: sent.at, sensor: none, skipped: sent.skipped, raised: sent.raised })
     :too_few(_) => result == self
   }
 
@@ -118,8 +126,11 @@ pub data Arrivals {
   p: Seconds,
   s: Seconds,
   gap: Seconds,
+  raised: Bool = false,  // whether `p` or `s` is later than the model's time plus its correction
   warning: Seconds? = none,  // from the alert to the slow wave, if an alert goes out
 }
+
+pub Arrivals is Json { omits_defaults = true }
 
 pub data Refusal { reason: OutOfRange }
 
