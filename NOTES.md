@@ -25,6 +25,8 @@ None.
    sensor has the same name.
 10. A sensor reports at exactly the time that a station with the same place and corrections would be
     shown, plus its own delay.
+11. If nothing is marked `raised`, each time that I'm shown, and each report behind `at`, is exactly
+    the model's time plus my correction and delays. A mark is never false.
 
 ## Other rules
 - A station that's out of range is refused, and the other stations still get their times. A source

@@ -1,11 +1,11 @@
 // Works out when the alert goes out. Nothing here sees a request's stations.
-import ./corrections { Corrections }
+import ./corrections { CorrectedTime, Corrections }
 import ./earth { Position }
 import ./model { Depth, Distance, Model }
 import ./protocol { Alert, AlertPlan, Broadcast, Name, Sensor, Shortfall }
 import ./rays { Paths, Seconds }
 
-data Report { time: Seconds, sensor: Name }
+data Report { time: Seconds, sensor: Name, is_raised: Bool }
 
 // The paths of the wave that sets the sensors off. Finding paths is costly, so the slow wave has
 // the fast one's with it only if some sensor's corrections could swap the two.
@@ -49,7 +49,13 @@ pub fn decide(model: Model, epicenter: Position, depth_km: Depth, plan: AlertPla
   if reports.size < plan.needed { return :too_few(Shortfall { skipped }) }
 
   trigger = nth_report(reports, plan.needed)
-  :ok(Broadcast { at: trigger.time + plan.delay_s.seconds, sensor: trigger.sensor, skipped })
+  raised = reports.count(report => report.is_raised)
+  :ok(Broadcast {
+    at: trigger.time + plan.delay_s.seconds,
+    sensor: trigger.sensor,
+    skipped,
+    raised,
+  })
 }
 
 // With no mark, each report behind `at` is exactly the model's time plus the correction and delay.
@@ -201,6 +207,8 @@ fn reports_from(
       == reported_by(model, epicenter, paths, sensors, ms)
   }
 
+  claim result.count(report => report.is_raised) == count_raised(model, epicenter, paths, sensors)
+
   sensors.filter_map(sensor => report_from(model, epicenter, paths, sensor))
 }
 
@@ -209,15 +217,24 @@ fn report_from(model: Model, epicenter: Position, paths: SensorPaths, sensor: Se
   claim (result is not none) == model.covers_station(epicenter, sensor.position())
   claim if result is some(report) {
     arrival = paths.time_at(epicenter.km_to(sensor.position()), sensor.corrections())
-    report.sensor == sensor.name and report.time == arrival + sensor.delay_s.seconds
+    report.sensor == sensor.name and report.time == arrival.seconds + sensor.delay_s.seconds
+  }
+
+  claim if result is some(report) {
+    sum_ms = plain_sum_ms(paths, epicenter.km_to(sensor.position()), sensor)
+    if report.is_raised { report.time.units > sum_ms } else { report.time.units == sum_ms }
   }
 
   km = model.station_distance(epicenter, sensor.position()) catch _ { return none }
   arrival = paths.time_at(km, sensor.corrections())
-  Report { time: arrival + sensor.delay_s.seconds, sensor: sensor.name }
+  Report {
+    time: arrival.seconds + sensor.delay_s.seconds,
+    sensor: sensor.name,
+    is_raised: arrival.is_raised,
+  }
 }
 
-fn SensorPaths.time_at(self, km: Distance, corrections: Corrections) -> Seconds {
+fn SensorPaths.time_at(self, km: Distance, corrections: Corrections) -> CorrectedTime {
   match self {
     :p(fast) => corrections.p_time(fast.first_arrival(km))
     :s(slow, fast) => corrections.s_time(slow.first_arrival(km), () => {

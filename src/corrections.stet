@@ -6,13 +6,22 @@ pub type CorrectionSeconds = Seconds where -10 <= it <= 10
 // What one place adds to each wave's time, for its height or its soil.
 pub data Corrections { p: CorrectionSeconds, s: CorrectionSeconds }
 
-pub fn Corrections.p_time(self, model_p: Seconds) -> Seconds { max(model_p + @p, 0) }
+// A time is raised if it's later than the model's time plus the correction.
+pub data CorrectedTime { seconds: Seconds, is_raised: Bool }
+
+fn no_earlier_than(earliest: Seconds, sum: Seconds) -> CorrectedTime {
+  CorrectedTime { seconds: max(sum, earliest), is_raised: sum < earliest }
+}
+
+pub fn Corrections.p_time(self, model_p: Seconds) -> CorrectedTime {
+  no_earlier_than(0, model_p + @p)
+}
 
 // The slow wave never comes before the fast one, so where the corrections would put it first, it's
 // held back. The fast wave is costly to time, so `model_p` is called only if that could happen.
-pub fn Corrections.s_time(self, model_s: Seconds, model_p: fn() -> Seconds) -> Seconds {
-  s = max(model_s + @s, 0)
-  if @could_swap_waves() { max(s, @p_time(model_p())) } else { s }
+pub fn Corrections.s_time(self, model_s: Seconds, model_p: fn() -> Seconds) -> CorrectedTime {
+  earliest = if @could_swap_waves() { @p_time(model_p()).seconds } else { 0 }
+  no_earlier_than(earliest, model_s + @s)
 }
 
 // The model's own times are in order, so they stay that way unless P is put off more than S.

@@ -75,8 +75,10 @@ test "stations at one place each have their own corrections, and a missing one i
 test "a time that would be below 0 is 0" {
   expect times_at(Site.near.json("-4", "-1")) == [(0, 5.300, 5.300)]
   expect times_at(Site.near.json("-3.597", "-1")) == [(0.001, 5.300, 5.299)]
-  expect ask(request(Site.near.json(each("-10", "-3.598"), each("-10", "-6.3"))))
-    .contains(`"p":0.000,"s":0.000,"gap":0.000}`)
+
+  (p, s) = (each("-10", "-3.598"), each("-10", "-6.3"))
+  mark = if p == "-10" or s == "-10" { `,"raised":true` } else { "" }
+  expect ask(request(Site.near.json(p, s))).contains(`"p":0.000,"s":0.000,"gap":0.000` + "{mark}}")
 }
 
 test "corrections don't bring a station into range" {
@@ -97,13 +99,14 @@ test "whatever the corrections, they're added exactly unless that would break th
   site: Site,
   corrections: Corrections,
 ) {
-  [(p, s, gap)] =
-    times_at(site.json("{corrections.p}", "{corrections.s}")) else panic("the station is answered")
+  reply = reply_to(request(site.json("{corrections.p}", "{corrections.s}")))
+  [Arrivals { p, s, gap, raised, .. }] = arrivals(reply) else panic("the station is answered")
   expect 0 <= p <= s and gap == s - p
 
   (sum_p, sum_s) = (site.p + corrections.p, site.s + corrections.s)
   expect p == if sum_p < 0 { 0 } else { sum_p }
   expect s == if sum_s < p { p } else { sum_s }
+  expect raised == ((p, s) != (sum_p, sum_s))
 }
 
 test "a correction may be any whole number of milliseconds within 10 seconds, however it's written" {
@@ -169,8 +172,8 @@ fn delayed(sensor: Str, delay: DelaySeconds) -> Text {
   "{sensor.trim_suffix("}")},\"delay_s\":{delay}}"
 }
 
-fn goes_out(at: Seconds, sensor: Name, skipped: Size = 0) -> Alert {
-  :ok(Broadcast { at, sensor, skipped })
+fn goes_out(at: Seconds, sensor: Name, skipped: Size = 0, raised: Size = 0) -> Alert {
+  :ok(Broadcast { at, sensor, skipped, raised })
 }
 
 fn warnings(reply: Reply) -> List<Seconds?> { arrivals(reply).map(times => times.warning) }
@@ -196,13 +199,13 @@ test "the reports are ordered after their corrections and delays" {
 
 test "a sensor's time is raised to 0 before its delay is added" {
   sensors = around(a: delayed(Site.a.json(p: "-5"), 2))
-  expect reply_to(drill(sensors, `"needed":1,"delay_s":3`)).alert == goes_out(5, "A")
+  expect reply_to(drill(sensors, `"needed":1,"delay_s":3`)).alert == goes_out(5, "A", raised: 1)
 }
 
 test "a sensor's slow wave is held back to its fast one, and the other sensors' aren't" {
   sensors = around(a: Site.a.json(p: "4"))
-  expect reply_to(drill(sensors, `"needed":1,"wave":"s"`)).alert == goes_out(8.653, "A")
-  expect reply_to(drill(sensors, `"needed":2,"wave":"s"`)).alert == goes_out(14.098, "B")
+  expect reply_to(drill(sensors, `"needed":1,"wave":"s"`)).alert == goes_out(8.653, "A", raised: 1)
+  expect reply_to(drill(sensors, `"needed":2,"wave":"s"`)).alert == goes_out(14.098, "B", raised: 1)
 }
 
 test "corrections don't bring a sensor into range" {
@@ -236,6 +239,10 @@ test "a station's corrections change nothing in a reply but its own times" (
 data Twin { site: Site, corrections: Corrections, delay: DelaySeconds }
 type Twins = List<Twin> where it.size <= 6
 
+fn Twin.plain_sum(self, wave: Wave) -> Seconds {
+  if wave is :p { @site.p + @corrections.p } else { @site.s + @corrections.s }
+}
+
 test "each sensor reports at the time that's shown for a station like it, plus its delay" (
   twins: Twins,
   wave: Wave,
@@ -247,9 +254,11 @@ test "each sensor reports at the time that's shown for a station like it, plus i
   sensors = List.filled_by(twins.size, i => delayed(stations[i], twins[i].delay)).join(",")
   shown = times_at(stations.join(",")).map(((p, s, _)) => if wave is :p { p } else { s })
   reports = List.filled_by(twins.size, i => (shown[i] + twins[i].delay, i)).sorted()
+  raised = List.filled_by(twins.size, i => shown[i] - twins[i].plain_sum(wave)).count(by => by > 0)
   for earlier, (time, i) in reports {
     options = "\"needed\":{earlier + 1},\"wave\":\"{wave.name}\""
-    expect reply_to(drill(sensors, options, stations: "")).alert == goes_out(time, "{i}")
+    expect reply_to(drill(sensors, options, stations: "")).alert
+      == goes_out(time, "{i}", raised: raised)
   }
 }
 

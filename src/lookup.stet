@@ -247,8 +247,9 @@ fn outcome_at(
   km = Kilometers.from_float(distance, :half_even) else panic("a distance on Earth is finite")
   paths = waves else panic("the paths are found if any station is in range")
   model_p = paths.p.first_arrival(distance)
-  p = station.corrections().p_time(model_p)
-  s = station.corrections().s_time(paths.s.first_arrival(distance), () => model_p)
+  fast = station.corrections().p_time(model_p)
+  slow = station.corrections().s_time(paths.s.first_arrival(distance), () => model_p)
+  (p, s) = (fast.seconds, slow.seconds)
   warning = if alert is some(:ok(broadcast)) { s - broadcast.at } else { none }
-  :ok(Arrivals { km, p, s, gap: s - p, warning })
+  :ok(Arrivals { km, p, s, gap: s - p, raised: fast.is_raised or slow.is_raised, warning })
 }

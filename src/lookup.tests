@@ -143,7 +143,7 @@ test "a first answer with the widest numbers fits the room of the tersest reques
   widest = "-9223372036854775.807"
   (km, time) = (json.decode<Kilometers>(widest), json.decode<rays.Seconds>(widest))
   outcome = each(
-    Outcome.ok(Arrivals { km, p: time, s: time, gap: time }),
+    Outcome.ok(Arrivals { km, p: time, s: time, gap: time, raised: true }),
     Outcome.refused(Refusal { reason: :outside_region }),
   )
   answers: List<Answer> = [Answer { name, outcome: format.Flat(outcome) }]
@@ -170,12 +170,12 @@ test "an alert with the widest numbers fits too, with a first answer or with its
   id: Name? = each(none, name)
   widest = "-9223372036854775.807"
   (km, time) = (json.decode<Kilometers>(widest), json.decode<rays.Seconds>(widest))
-  broadcast = Broadcast { at: time, sensor: name, skipped: 500 }
+  broadcast = Broadcast { at: time, sensor: name, skipped: 500, raised: 500 }
 
   alert = each(Alert.ok(broadcast), Alert.too_few(Shortfall { skipped: 500 })).without_sensor()
   answered = Reply { status: :ok, id, alert, answers: [], omitted: 65_535 }.with_answer(
     name,
-    :ok(Arrivals { km, p: time, s: time, gap: time, warning: time }),
+    :ok(Arrivals { km, p: time, s: time, gap: time, raised: true, warning: time }),
   )
   expect json.encode(answered).size <= min(1232, 3 * tersest_drill(id, [name], []).size)
 
