@@ -8,6 +8,8 @@ const near = `{"name":"Near","lat":16.4,"lon":-98.2}`
 const a = `{"name":"A","lat":16.34,"lon":-98.05}`
 const b = `{"name":"B","lat":16.69,"lon":-98.41}`
 const c = `{"name":"C","lat":16.6,"lon":-99}`
+const outside = `{"name":"X","lat":32.51,"lon":-117.04}`
+const too_far = `{"name":"Y","lat":21,"lon":-105}`
 
 fn with_field(object: Str, name: Str, value: Str) -> Text {
   "{object.trim_suffix("}")},\"{name}\":{value}}"
@@ -71,4 +73,36 @@ test "an alert counts the sensors whose time for its wave was raised, whichever 
 
   expect alert_for("{c},{with_p(a, "-5")},{with_p(b, "-9")}", 3)
     == `{"status":"ok","at":14.818,"sensor":"C","skipped":0,"raised":2}`
+}
+
+test "a sensor that's only too far from this earthquake isn't pointed to" {
+  expect alert_for("{too_far},{c},{a},{b}", 2)
+    == `{"status":"ok","at":8.064,"sensor":"B","skipped":1}`
+}
+
+test "an alert points to the first sensor that's outside the region" {
+  misplaced = a.replace("-98.05", "98.05")
+  sensors = "{too_far},{c},{misplaced},{b},{outside}"
+  expect alert_for(sensors, 2)
+    == `{"status":"ok","at":14.818,"sensor":"C","skipped":3,"first_outside":2}`
+  expect alert_for(sensors, 3) == `{"status":"too_few","skipped":3,"first_outside":2}`
+  expect alert_for("{too_far},{c},{misplaced},{with_p(b, "-9")},{with_p(outside, "-10")}", 2)
+    == `{"status":"ok","at":14.818,"sensor":"C","skipped":3,"first_outside":2,"raised":1}`
+  expect alert_for("{outside},{a}", 1)
+    == `{"status":"ok","at":4.653,"sensor":"A","skipped":1,"first_outside":0}`
+}
+
+// No name takes more room in JSON.
+const widest_name = json.quote("\u{1}".repeat(64))
+
+test "the sensor's name gives way to the first answer, and the signs of a slip never do" {
+  station = with_p(near, "4").replace(`"Near"`, widest_name)
+  sensor = with_p(a, "-5").replace(`"A"`, widest_name)
+  expect ask(with_field(drill("{sensor},{outside}", 1, stations: station), "id", widest_name))
+    == `{"status":"ok","id":`
+      + widest_name
+      + `,"alert":{"status":"ok","at":0.000,"skipped":1,"first_outside":1,"raised":1},`
+      + `"answers":[{"status":"ok","name":`
+      + widest_name
+      + `,"km":5.955,"p":7.598,"s":7.598,"gap":0.000,"raised":true,"warning":7.598}],"omitted":0}`
 }
