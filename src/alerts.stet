@@ -20,6 +20,12 @@ pub fn decide(model: Model, epicenter: Position, depth_km: Depth, plan: AlertPla
     :too_few(short) => in_range < plan.needed and in_range + short.skipped == plan.sensors.size
   }
 
+  // Either way, it points to the first sensor that's outside the region, if there is one.
+  claim match result {
+    :ok(sent) => is_first_outside(model, plan.sensors, sent.first_outside)
+    :too_few(short) => is_first_outside(model, plan.sensors, short.first_outside)
+  }
+
   // One delay before it goes out, enough have reported, and a millisecond sooner too few had.
   claim if result is :ok(sent) {
     wave = paths_for(model, depth_km, plan)
@@ -148,6 +154,13 @@ proof fn no_fewer_later(
 
 spec fn count_in_range(model: Model, epicenter: Position, sensors: [Sensor]) -> Int {
   sensors.count(sensor => model.covers_station(epicenter, sensor.position()))
+}
+
+spec fn is_first_outside(model: Model, sensors: [Sensor], position: Size?) -> Bool {
+  first = position else return every sensor in sensors { model.covers_place(sensor.position()) }
+  first < sensors.size
+    and not model.covers_place(sensors[first].position())
+    and every i in 0..first { model.covers_place(sensors[i].position()) }
 }
 
 // How many of the sensors have reported, this many milliseconds after the earthquake starts.

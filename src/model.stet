@@ -46,7 +46,7 @@ fn Region.contains(self, position: Position) -> Bool {
 }
 
 // The model's range, as the claims state it.
-spec fn Model.covers_place(self, place: Position) -> Bool {
+pub spec fn Model.covers_place(self, place: Position) -> Bool {
   place.lat >= @region.south
     and place.lat <= @region.north
     and place.lon >= @region.west

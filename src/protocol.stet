@@ -98,22 +98,28 @@ pub fn Sensor.corrections(self) -> Corrections {
 
 pub data Broadcast {
   at: Seconds,
-  sensor: Name?,     // the one that set the alert off
-  skipped: Size,     // how many sensors are out of range
-  raised: Size = 0,  // how many of the others had their time for the alert's wave raised
+  sensor: Name?,                // the one that set the alert off
+  skipped: Size,                // how many sensors are out of range
+  first_outside: Size? = none,  // the position of the first one that's outside the region
+  raised: Size = 0,             // how many in range had their time for the alert's wave raised
 }
 
 pub Broadcast is Json { omits_defaults = true }
 
-pub data Shortfall { skipped: Size }
+pub data Shortfall { skipped: Size, first_outside: Size? = none }
 
 pub type Alert = ok(Broadcast) | too_few(Shortfall)
 pub Alert is Json { tag = :member("status") }
 
 pub fn Alert.without_sensor(self) -> Alert {
   claim match self {
-    :ok(sent) => result
-      == :ok(Broadcast { at: sent.at, sensor: none, skipped: sent.skipped, raised: sent.raised })
+    :ok(sent) => result == :ok(Broadcast {
+      at: sent.at,
+      sensor: none,
+      skipped: sent.skipped,
+      first_outside: sent.first_outside,
+      raised: sent.raised,
+    })
     :too_few(_) => result == self
   }
 
