@@ -52,7 +52,8 @@ pub fn decide(model: Model, epicenter: Position, depth_km: Depth, plan: AlertPla
   paths = paths_for(model, depth_km, plan)
   reports = reports_from(model, epicenter, paths, plan.sensors)
   skipped = plan.sensors.size - reports.size
-  if reports.size < plan.needed { return :too_few(Shortfall { skipped }) }
+  first_outside = plan.sensors.find_where(sensor => not model.region.contains(sensor.position()))
+  if reports.size < plan.needed { return :too_few(Shortfall { skipped, first_outside }) }
 
   trigger = nth_report(reports, plan.needed)
   raised = reports.count(report => report.is_raised)
@@ -60,6 +61,7 @@ pub fn decide(model: Model, epicenter: Position, depth_km: Depth, plan: AlertPla
     at: trigger.time + plan.delay_s.seconds,
     sensor: trigger.sensor,
     skipped,
+    first_outside,
     raised,
   })
 }

@@ -21,8 +21,8 @@ fn sensors_at(sites: [Site]) -> List<Sensor> { sites.map(site => site.sensor(sit
 
 fn alert_for(plan: AlertPlan) -> Alert { decide(samples.example_model(), epicenter, 20.0, plan) }
 
-fn goes_out(at: Seconds, sensor: Name, skipped: Size = 0) -> Alert {
-  :ok(Broadcast { at, sensor, skipped })
+fn goes_out(at: Seconds, sensor: Name, skipped: Size = 0, first_outside: Size? = none) -> Alert {
+  :ok(Broadcast { at, sensor, skipped, first_outside })
 }
 
 test "the alert goes out its own delay after the last report that it needs" {
@@ -32,8 +32,10 @@ test "the alert goes out its own delay after the last report that it needs" {
 
 test "a sensor that's out of range is skipped, and never reports" {
   sensors = sensors_at([:c, :a, :b, :outside, :too_far])
-  expect alert_for(AlertPlan { sensors, needed: 3 }) == goes_out(14.818, "C", skipped: 2)
-  expect alert_for(AlertPlan { sensors, needed: 4 }) == :too_few(Shortfall { skipped: 2 })
+  expect alert_for(AlertPlan { sensors, needed: 3 })
+    == goes_out(14.818, "C", skipped: 2, first_outside: 3)
+  expect alert_for(AlertPlan { sensors, needed: 4 })
+    == :too_few(Shortfall { skipped: 2, first_outside: 3 })
   expect alert_for(AlertPlan { sensors: [], needed: 1 }) == :too_few(Shortfall { skipped: 0 })
 }
 
@@ -72,18 +74,24 @@ test "the alert waits for the earliest moment by which enough have reported, in 
   sensors = List.filled_by(links.size, i => links[i].site.sensor("{i}", links[i].delay))
   times = links.filter_map(link => link.reports_at(wave))
   skipped = links.count(link => link.site is :outside | :too_far)
+  first_outside = links.find_where(link => link.site is :outside)
+  first_reversed = links.reversed().find_where(link => link.site is :outside)
   for needed in 1..=links.size + 1 {
     plan = AlertPlan { sensors, needed, wave, delay_s }
     alert = alert_for(plan)
-    expect alert_for(AlertPlan { ..plan, sensors: sensors.reversed() }) == alert
+    expect alert_for(AlertPlan { ..plan, sensors: sensors.reversed() }) == match alert {
+      :ok(sent) => :ok(Broadcast { ..sent, first_outside: first_reversed })
+      :too_few(short) => :too_few(Shortfall { ..short, first_outside: first_reversed })
+    }
 
     moments = times.filter(moment => times.count(time => time <= moment) >= needed)
     if moments.min() is some(earliest) {
       expect alert is :ok(sent)
         and sent.at == earliest + delay_s.seconds
         and sent.skipped == skipped
+        and sent.first_outside == first_outside
     } else {
-      expect alert == :too_few(Shortfall { skipped })
+      expect alert == :too_few(Shortfall { skipped, first_outside })
     }
   }
 }

@@ -37,8 +37,8 @@ fn ask(datagram: Str) -> Text {
 
 fn reply_to(datagram: Str) -> Reply { json.decode_strict<Reply>(ask(datagram)) }
 
-fn goes_out(at: Seconds, sensor: Name?, skipped: Size = 0) -> Alert {
-  :ok(Broadcast { at, sensor, skipped })
+fn goes_out(at: Seconds, sensor: Name?, skipped: Size = 0, first_outside: Size? = none) -> Alert {
+  :ok(Broadcast { at, sensor, skipped, first_outside })
 }
 
 fn warnings(reply: Reply) -> List<Seconds?> {
@@ -77,13 +77,14 @@ test "the slow wave can set the sensors off" {
 
 test "with too few reports, the stations still get their times" {
   sensors = "{c},{a},{b},{outside},{too_far}"
-  expect reply_to(drill(sensors, `"needed":3`)).alert == goes_out(14.818, "C", skipped: 2)
+  expect reply_to(drill(sensors, `"needed":3`)).alert
+    == goes_out(14.818, "C", skipped: 2, first_outside: 3)
 
   times =
     `"answers":[{"status":"ok","name":"CDMX","km":355.756,"p":50.710,"s":87.702,"gap":36.992},`
       + `{"status":"ok","name":"Near","km":5.955,"p":3.598,"s":6.300,"gap":2.702}],"omitted":0}`
   expect ask(drill(sensors, `"needed":4`))
-    == `{"status":"ok","alert":{"status":"too_few","skipped":2},` + times
+    == `{"status":"ok","alert":{"status":"too_few","skipped":2,"first_outside":3},` + times
   expect ask(drill("", `"needed":1`))
     == `{"status":"ok","alert":{"status":"too_few","skipped":0},` + times
 }

@@ -170,9 +170,10 @@ test "an alert with the widest numbers fits too, with a first answer or with its
   id: Name? = each(none, name)
   widest = "-9223372036854775.807"
   (km, time) = (json.decode<Kilometers>(widest), json.decode<rays.Seconds>(widest))
-  broadcast = Broadcast { at: time, sensor: name, skipped: 500, raised: 500 }
+  broadcast = Broadcast { at: time, sensor: name, skipped: 500, first_outside: 499, raised: 500 }
+  shortfall = Shortfall { skipped: 500, first_outside: 499 }
 
-  alert = each(Alert.ok(broadcast), Alert.too_few(Shortfall { skipped: 500 })).without_sensor()
+  alert = each(Alert.ok(broadcast), Alert.too_few(shortfall)).without_sensor()
   answered = Reply { status: :ok, id, alert, answers: [], omitted: 65_535 }.with_answer(
     name,
     :ok(Arrivals { km, p: time, s: time, gap: time, raised: true, warning: time }),

@@ -41,7 +41,7 @@ pub data Model is Json {
 
 pub type OutOfRange = outside_region | above_surface | too_deep | too_far
 
-fn Region.contains(self, position: Position) -> Bool {
+pub fn Region.contains(self, position: Position) -> Bool {
   @south <= position.lat <= @north and @west <= position.lon <= @east
 }
 
