@@ -25,8 +25,8 @@ fn drill(sensors: Str, needed: Int, wave: Str = "p", stations: Str = near) -> Te
   with_field(request(stations), "alert", alert)
 }
 
-fn ask(datagram: Str) -> Text {
-  reply = lookup.respond(samples.example_model(), datagram) else "no reply"
+fn ask(datagram: [u8]) -> Text {
+  reply = lookup.respond(samples.example_model(), datagram) else return "no reply"
   expect reply.size <= min(1232, 3 * datagram.size)
   reply
 }
@@ -105,4 +105,26 @@ test "the sensor's name gives way to the first answer, and the signs of a slip n
       + `"answers":[{"status":"ok","name":`
       + widest_name
       + `,"km":5.955,"p":7.598,"s":7.598,"gap":0.000,"raised":true,"warning":7.598}],"omitted":0}`
+}
+
+test "a request with capitals in its fields is told which one is wrong" {
+  (source_field, stations_field) = each(("Source", "Stations"), ("SOURCE", "STATIONS"))
+  reply = ask("\{\"id\":\"drill\",\"{source_field}\":{source},\"{stations_field}\":[]}")
+  expect reply.starts_with(`{"status":"invalid","id":"drill","error":`)
+  expect json.parse(reply).at("error").text().starts_with("\"{source_field}\": ")
+}
+
+test "a request in single quotes is invalid" {
+  expect ask(`{'source': {'lat': 16.35, 'lon': -98.22, 'depth_km': 20}, 'stations': []}`)
+    .starts_with(`{"status":"invalid","error":`)
+  expect ask(`'Source'`) == `{"status":"invalid"}`
+}
+
+test "other datagrams that can't be read get no reply" {
+  expect ask(each("source", `"source'`, `{"id":"drill"}`, `{"status":"Source"}`)) == "no reply"
+}
+
+test "a request in UTF-16 gets no reply, in either byte order" {
+  expect ask(request(near).bytes.flat_map(byte => [byte, 0])) == "no reply"
+  expect ask(request(near).bytes.flat_map(byte => [0, byte])) == "no reply"
 }
