@@ -128,3 +128,30 @@ test "a request in UTF-16 gets no reply, in either byte order" {
   expect ask(request(near).bytes.flat_map(byte => [byte, 0])) == "no reply"
   expect ask(request(near).bytes.flat_map(byte => [0, byte])) == "no reply"
 }
+
+// With no S in them, the bytes around the word can't spell another one, or start like a reply.
+fn without_s(bytes: [u8]) -> List<u8> { bytes.filter(byte => byte is not 's' | 'S') }
+
+test "a datagram that can't be read is invalid just if it has a request's word in matching quotes" (
+  before: List<u8>,
+  is_capital: [Bool; 8],
+  after: List<u8>,
+) {
+  for word in ["source", "stations", "sources", "station", " source"] {
+    spelling = List.filled_by(word.size, i => {
+      if is_capital[i] { word.upper_ascii()[i] } else { word[i] }
+    })
+
+    for (open, close) in [(`"`, `"`), ("'", "'"), (`"`, "'"), ("'", `"`), (" ", " "), ("`", "`")] {
+      datagram = concat([without_s(before), open, spelling, close, without_s(after)])
+      if word is "source" | "stations" and open == close and open is `"` | "'" {
+        expect ask(datagram).starts_with(`{"status":"invalid"`)
+        expect ask(ask(datagram)) == "no reply"
+      } else {
+        expect ask(datagram) == "no reply"
+      }
+
+      expect ask(concat([`{"status":`, datagram])) == "no reply"
+    }
+  }
+}
