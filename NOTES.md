@@ -54,8 +54,8 @@ None.
 - `"alert":null` is a request with no alert, as `"id":null` is one with no `id`. A null inside an
   `alert`, or as a correction, makes the request `invalid`.
 - The wording of an `error` may change, and it may suggest any field, `alert` included.
-- A datagram that can't be read gets no reply unless it has `"source"` or `"stations"` in it. Nor
-  does one that starts with `{"status":`, as the server's own replies do.
+- For a datagram that can't be read to get `invalid`, its word has to be alone between the quotes, so
+  one with just `" source"` or `"sources"` gets no reply.
 - A field that the protocol or the model's format doesn't have is an error, and isn't skipped.
 - So is a field that's given twice. If that's the `id`, the `invalid` reply has the last one.
 - With STET_UNKNOWN_KEYS=warn in the environment, a model's unknown fields are logged and skipped.

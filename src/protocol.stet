@@ -170,6 +170,7 @@ pub data Complaint is Json { status: Text = "invalid", id: Name?, error: Text? }
 // Tells an attempt at a request from other traffic, which gets no reply. Two servers that
 // complained about each other's replies would never stop.
 pub fn looks_like_request(datagram: [u8]) -> Bool {
-  not datagram.starts_with(`{"status":`)
-    and (datagram.contains(`"source"`) or datagram.contains(`"stations"`))
+  if datagram.starts_with(`{"status":`) { return false }
+  lowercase = datagram.lower_ascii()
+  [`"source"`, `"stations"`, "'source'", "'stations'"].any(word => lowercase.contains(word))
 }
