@@ -4,6 +4,7 @@ import ./lookup
 import ./samples
 
 const source = `{"lat":16.35,"lon":-98.22,"depth_km":20}`
+const cdmx = `{"name":"CDMX","lat":19.43,"lon":-99.13}`
 const near = `{"name":"Near","lat":16.4,"lon":-98.2}`
 const a = `{"name":"A","lat":16.34,"lon":-98.05}`
 const b = `{"name":"B","lat":16.69,"lon":-98.41}`
@@ -154,4 +155,19 @@ test "a datagram that can't be read is invalid just if it has a request's word i
       expect ask(concat([`{"status":`, datagram])) == "no reply"
     }
   }
+}
+
+test "a repeated sensor is named, and it's the first to repeat an earlier one" {
+  reply = ask(with_field(drill("{a},{b},{b},{a}", 1), "id", `"drill"`))
+  expect reply
+    == `{"status":"duplicate_names","id":"drill","list":"sensors","name":"B","answers":[],`
+      + `"omitted":1}`
+  expect ask(reply) == "no reply"
+}
+
+test "a repeated station is named ahead of a repeated sensor" {
+  reply = ask(drill("{a},{a}", 1, stations: "{cdmx},{near},{cdmx}"))
+  expect reply
+    == `{"status":"duplicate_names","list":"stations","name":"CDMX","answers":[],"omitted":3}`
+  expect ask(reply) == "no reply"
 }
