@@ -84,6 +84,20 @@ fn reply_to(model: Model, request: Request, room: Int) -> Reply {
     model.is_true_of_source(reason, epicenter, request.source.depth_km)
   }
 
+  // It points to a name just when one repeats. That's the first to, and the stations come first.
+  claim if names_differ { result.list is none and result.name is none }
+  claim if not stations_differ(request) {
+    result.list is some(:stations)
+      and result.name is some(name)
+      and is_first_repeat(request.station_names(), name)
+  }
+
+  claim if stations_differ(request) and not sensors_differ(request) {
+    result.list is some(:sensors)
+      and result.name is some(name)
+      and is_first_repeat(request.sensor_names(), name)
+  }
+
   // An answer is the one for its own station, and never makes the reply too large.
   claim every i, answer in result.answers {
     waves = waves_to(model, epicenter, request.source.depth_km, request.stations)
@@ -171,6 +185,19 @@ spec fn sensors_differ(request: Request) -> Bool {
   plan = request.alert else return true
   every i, sensor in plan.sensors {
     every j in 0..i { plan.sensors[j].name != sensor.name }
+  }
+}
+
+// An entry has this name, as an earlier one does, and no entry before it is a repeat.
+spec fn is_first_repeat(names: [Name], name: Name) -> Bool {
+  any i in 0..names.size {
+    names[i] == name and names[..i].has(name) and all_differ(names[..i])
+  }
+}
+
+spec fn all_differ(names: [Name]) -> Bool {
+  every i in 0..names.size {
+    every j in 0..i { names[j] != names[i] }
   }
 }
 

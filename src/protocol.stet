@@ -146,11 +146,14 @@ pub Outcome is Json { tag = :member("status") }
 pub data Answer { name: Name, outcome: format.Flat<Outcome> }
 
 pub type Status = ok | refused | duplicate_names
+pub type NameList = stations | sensors
 
 pub data Reply is Json {
   status: Status,
   id: Name?,
   reason: OutOfRange? = none,  // why the source was refused
+  list: NameList? = none,      // where a name is repeated
+  name: Name? = none,          // the first name in that list to repeat an earlier one
   alert: Alert? = none,
   answers: List<Answer>,
   omitted: Size,  // how many stations have no answer, which are the last ones in the request
