@@ -27,7 +27,7 @@ None.
     shown, plus its own delay.
 11. If nothing is marked `raised`, each time that I'm shown, and each report behind `at`, is exactly
     the model's time plus my correction and delays. A mark is never false.
-12. A sensor that a reply points to really is at fault.
+12. A sensor or a name that a reply points to really is at fault.
 
 ## Other rules
 - A station that's out of range is refused, and the other stations still get their times. A source

@@ -109,9 +109,10 @@ test "a stray field that's like an alert is the one at fault, even after a good 
 
 test "a request that's turned down has no alert, and omits only its stations" {
   twice = drill("{c},{a},{b},{a}")
-  expect ask(twice) == `{"status":"duplicate_names","answers":[],"omitted":2}`
+  expect ask(twice)
+    == `{"status":"duplicate_names","list":"sensors","name":"A","answers":[],"omitted":2}`
   expect ask(twice.replace(`:20}`, `:151}`)) == ask(twice)
-  expect ask(drill("{outside},{a},{b},{outside}")) == ask(twice)
+  expect ask(drill("{outside},{a},{b},{outside}")) == ask(twice).replace(`"A"`, `"X"`)
   expect ask(drill().replace(`:20}`, `:151}`))
     == `{"status":"refused","reason":"too_deep","answers":[],"omitted":2}`
 }

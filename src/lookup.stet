@@ -89,13 +89,14 @@ fn reply_to(model: Model, request: Request, room: Int) -> Reply {
   claim if not stations_differ(request) {
     result.list is some(:stations)
       and result.name is some(name)
-      and is_first_repeat(request.station_names(), name)
+      and is_first_repeat(request.stations.map(station => station.name), name)
   }
 
   claim if stations_differ(request) and not sensors_differ(request) {
     result.list is some(:sensors)
       and result.name is some(name)
-      and is_first_repeat(request.sensor_names(), name)
+      and request.alert is some(plan)
+      and is_first_repeat(plan.sensors.map(sensor => sensor.name), name)
   }
 
   // An answer is the one for its own station, and never makes the reply too large.
@@ -148,8 +149,12 @@ fn reply_to(model: Model, request: Request, room: Int) -> Reply {
 
   Request { id, source, stations, alert: asked } = request
   var reply = Reply { status: :ok, id, answers: [], omitted: stations.size }
-  if has_duplicates(request.station_names()) or has_duplicates(request.sensor_names()) {
-    return Reply { ..reply, status: :duplicate_names }
+  if first_repeat(request.station_names()) is some(name) {
+    return Reply { ..reply, status: :duplicate_names, list: :stations, name }
+  }
+
+  if first_repeat(request.sensor_names()) is some(name) {
+    return Reply { ..reply, status: :duplicate_names, list: :sensors, name }
   }
 
   depth_km = model.source_depth(source.epicenter(), source.depth_km) catch reason {
@@ -201,17 +206,19 @@ spec fn all_differ(names: [Name]) -> Bool {
   }
 }
 
-fn has_duplicates(names: [Name]) -> Bool {
-  claim result == not every i in 0..names.size {
-    every j in 0..i { names[j] != names[i] }
-  }
+fn first_repeat(names: [Name]) -> Name? {
+  claim (result is none) == all_differ(names)
+  claim if result is some(name) { is_first_repeat(names, name) }
 
   var seen = Set<Text>()
-  for name in names {
-    if not seen.add(name) { return true }
+  for i, name in names {
+    if not seen.add(name) {
+      prove names[..i].has(name) and all_differ(names[..i])
+      return name
+    }
   }
 
-  false
+  none
 }
 
 data Waves { p: Paths, s: Paths }

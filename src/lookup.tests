@@ -99,8 +99,14 @@ test "a request with no stations gets no answers" {
 
 test "a name that's given twice gets no answers, even if the second would have been omitted" {
   stations = numbered_stations(each(1, 100), 17.0) + [Station { name: "0", lat: 18.0, lon: -99.0 }]
-  expect exchange(Request { id: none, source, stations })
-    == Reply { status: :duplicate_names, id: none, answers: [], omitted: stations.size }
+  expect exchange(Request { id: none, source, stations }) == Reply {
+    status: :duplicate_names,
+    id: none,
+    list: :stations,
+    name: "0",
+    answers: [],
+    omitted: stations.size,
+  }
 }
 
 // The slowest ground gives the longest numbers, and a name can grow when it's escaped.
@@ -154,9 +160,11 @@ test "a first answer with the widest numbers fits the room of the tersest reques
 
 test "a reply with no answers fits the room of the tersest datagram that gets it" {
   id: Name? = each(none, "a", "\u{1}".repeat(64))
+  name: Name = each("a", "\u{1}".repeat(64))
   (datagram, words) = each(
     (tersest_request(id, []), `"refused"`),
-    (tersest_request(id, ["a", "a"]), `"duplicate_names"`),
+    (tersest_request(id, [name, name]), `"duplicate_names"`),
+    (tersest_drill(id, [], [name, name]), `"duplicate_names"`),
     ("\{\"id\":{json.encode(id)},\"source\":0}", `"invalid"`),
     (`{"id":"source"}`, `"invalid"`),
     (`"source"`, `"invalid"`),
