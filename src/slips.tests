@@ -171,3 +171,32 @@ test "a repeated station is named ahead of a repeated sensor" {
     == `{"status":"duplicate_names","list":"stations","name":"CDMX","answers":[],"omitted":3}`
   expect ask(reply) == "no reply"
 }
+
+// Names of every width, since what fits depends on all of them.
+type Escapes = Int where 0 <= it <= 63
+
+fn wide_name(number: Int, escapes: Escapes) -> Text {
+  json.quote("{number}" + "\u{1}".repeat(escapes))
+}
+
+test "whatever the names, every reply keeps its marks, and asking again gets further" (
+  id_escapes: Escapes,
+  sensor_escapes: Escapes,
+  station_escapes: [Escapes; 8],
+) {
+  sensor = with_p(a, "-5").replace(`"A"`, wide_name(0, sensor_escapes))
+  stations = List.filled_by(8, i => {
+    with_p(near, "4").replace(`"Near"`, wide_name(i, station_escapes[i]))
+  })
+
+  var done = 0
+  while done < 8 {
+    datagram = drill("{sensor},{outside}", 1, stations: stations[done..].join(","))
+    reply = ask(with_field(datagram, "id", wide_name(0, id_escapes)))
+    expect reply.contains(`"skipped":1,"first_outside":1,"raised":1},`)
+
+    count = reply.count(`"gap":0.000,"raised":true,"warning":7.598}`)
+    expect count > 0 and done + count + json.parse(reply).at("omitted").int() == 8
+    done += count
+  }
+}

@@ -170,6 +170,43 @@ pub fn check_largest_corrected_drill(port: net.Port, model: [u8], depth_km: Int)
   check_stops(server)
 }
 
+// Each slip is at the far end of the largest datagram, or else in every place that it has.
+fn check_largest_slips(port: net.Port) {
+  io.save("model.json", example_model)
+  server = start_server(port)
+  if Exec.stream(server, :output)?.next() is none { panic("the server didn't start") }
+
+  // The source is right under the places, so their corrections would put the fast wave before 0.
+  misplaced = `{"name":"last","lat":19,"lon":99}`
+  drill = request("drill", 705)
+    .replace(`"lat":16,"lon":-98`, `"lat":19,"lon":-99`)
+    .replace("]}", `],"alert":{"needed":499,"sensors":[` + "{places(499)},{misplaced}]}}")
+    .replace("-99}", `-99,"p_correction_s":-9}`)
+  client = connect(port)
+  reply = ask_at_full_size(client, drill)
+  check_answers(reply, "drill", 705)
+  if reply.at("alert").at("raised").int() != 499 { panic("the raised sensors are miscounted") }
+  if reply.at("alert").at("first_outside").int() != 499 { panic("the wrong sensor is blamed") }
+  for answer in reply.at("answers").items() {
+    if not answer.at("raised").bool() { panic("a raised time isn't marked") }
+  }
+
+  repeat = ask_at_full_size(client, drill.replace(`"last"`, `"498"`))
+  if repeat.at("list").text() != "sensors" { panic("the wrong list is blamed") }
+  if repeat.at("name").text() != "498" { panic("the wrong name is blamed") }
+
+  if ask_at_full_size(client, "'STATIONS'").at("status").text() != "invalid" {
+    panic("a mistaken request isn't invalid")
+  }
+
+  check_stops(server)
+}
+
+fn ask_at_full_size(client: net.Socket, datagram: Str) -> json.Doc {
+  send(client, " ".repeat(largest_datagram - datagram.size) + datagram)
+  receive_reply(client)
+}
+
 fn check_stops(server: exec.Child) {
   if exec.stop(server, :term, 10s) is not :exited(0) { panic("the server didn't stop cleanly") }
 }
@@ -205,4 +242,6 @@ fn main() {
   check_largest_corrected_drill(port, example_model, depth_km: 20)
   check_largest_corrected_drill(port, fine_model(2000), depth_km: 150)
   check_largest_corrected_drill(port, thinnest_model(), depth_km: 0)  // slow/ has a deep source.
+
+  check_largest_slips(port)
 }
