@@ -28,6 +28,7 @@ None.
 11. If nothing is marked `raised`, each time that I'm shown, and each report behind `at`, is exactly
     the model's time plus my correction and delays. A mark is never false.
 12. A sensor or a name that a reply points to really is at fault.
+13. `raised`, `first_outside`, `list` and `name` never give way for room.
 
 ## Other rules
 - A station that's out of range is refused, and the other stations still get their times. A source
@@ -41,7 +42,8 @@ None.
 - Stations and sensors have no height: they all stand on the model's surface. A correction changes
   neither `km` nor what's in range.
 - Corrections can change how many digits an answer has, and how long its request is, and so what
-  fits in the reply.
+  fits in the reply. `raised` and `first_outside` take room too, so they can leave a station omitted,
+  or the alert without its `sensor`.
 - Two sensors with different names may share a place, and count as two, since a site can have two
   instruments.
 - A burst of requests may be lost, and clients ask again.

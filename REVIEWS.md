@@ -1,5 +1,9 @@
 # Reviews
 
+The owner has settled all eight points below, which describe the server as it was when it was
+reviewed. Replies now mark raised times (1 and 7), point to a sensor outside the region (3) and name
+a repeat (8), and more mistaken requests are `invalid` (6). Points 2, 4 and 5 are rules in NOTES.md.
+
 ## 2027-01-07, at 0ebaa85: no bug found
 
 Tried on the built server:
