@@ -1,17 +1,8 @@
 import ./protocol { Delay, DelaySeconds }
 import ./rays { Wave }
-import ./samples
+import ./samples { Site, goes_out }
 
 const epicenter = Position { lat: 16.35, lon: -98.22 }
-
-// When each wave arrives in the example model, from 20 km under the epicenter.
-table Site | label: Str | lat: F64 | lon: F64 | p: Seconds? | s: Seconds? {
-  a        | "A"        | 16.34    | -98.05   | 4.653       | 8.145
-  b        | "B"        | 16.69    | -98.41   | 8.064       | 14.098
-  c        | "C"        | 16.6     | -99.0    | 14.818      | 25.833
-  outside  | "X"        | 32.51    | -117.04  | none        | none
-  too_far  | "Y"        | 21.0     | -105.0   | none        | none
-}
 
 fn Site.sensor(self, name: Name, delay: DelaySeconds = 0) -> Sensor {
   Sensor { name, lat: @lat, lon: @lon, delay_s: Delay { seconds: delay } }
@@ -20,10 +11,6 @@ fn Site.sensor(self, name: Name, delay: DelaySeconds = 0) -> Sensor {
 fn sensors_at(sites: [Site]) -> List<Sensor> { sites.map(site => site.sensor(site.label)) }
 
 fn alert_for(plan: AlertPlan) -> Alert { decide(samples.example_model(), epicenter, 20.0, plan) }
-
-fn goes_out(at: Seconds, sensor: Name, skipped: Size = 0, first_outside: Size? = none) -> Alert {
-  :ok(Broadcast { at, sensor, skipped, first_outside })
-}
 
 test "the alert goes out its own delay after the last report that it needs" {
   plan = AlertPlan { sensors: sensors_at([:c, :a, :b]), needed: 2, delay_s: Delay { seconds: 3 } }
@@ -60,10 +47,7 @@ test "reports in the same millisecond are a tie, whichever wave arrived first" {
 data Link { site: Site, delay: DelaySeconds }
 type Links = List<Link> where it.size <= 12
 
-fn Link.reports_at(self, wave: Wave) -> Seconds? {
-  arrival = if wave is :p { @site.p } else { @site.s }
-  arrival.map(time => time + @delay)
-}
+fn Link.reports_at(self, wave: Wave) -> Seconds? { @site.time(wave).map(time => time + @delay) }
 
 // This sorts nothing, and takes its times from the table.
 test "the alert waits for the earliest moment by which enough have reported, in any order" (

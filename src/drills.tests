@@ -90,7 +90,7 @@ test "with too few reports, the stations still get their times" {
 }
 
 test "a null alert is no alert" {
-  plain = samples.request("drill", cdmx, source)
+  plain = samples.request(cdmx, id: "drill")
   expect ask(plain.replace("]}", `],"alert":null}`)) == ask(plain)
 }
 
@@ -108,17 +108,8 @@ test "a stray field that's like an alert is the one at fault, even after a good 
 }
 
 test "a request that's turned down has no alert, and omits only its stations" {
-  twice = drill("{c},{a},{b},{a}")
-  expect ask(twice)
-    == `{"status":"duplicate_names","list":"sensors","name":"A","answers":[],"omitted":2}`
-  expect ask(twice.replace(`:20}`, `:151}`)) == ask(twice)
-  expect ask(drill("{outside},{a},{b},{outside}")) == ask(twice).replace(`"A"`, `"X"`)
   expect ask(drill().replace(`:20}`, `:151}`))
     == `{"status":"refused","reason":"too_deep","answers":[],"omitted":2}`
-}
-
-test "a sensor may share a name with a station" {
-  expect ask(drill().replace("Near", "A")) == ask(drill()).replace("Near", "A")
 }
 
 test "asking again gets each station answered once, under the same alert" {

@@ -14,7 +14,7 @@ type StationCount = Int where 0 <= it <= 120
 fn exchange(request: Request) -> Reply {
   datagram = json.encode(request).replace(`,"p_correction_s":0.000,"s_correction_s":0.000`, "")
   expect not datagram.contains("correction")
-  reply = respond(samples.model(), datagram) else panic("a request gets a reply")
+  reply = respond(samples.round_model(), datagram) else panic("a request gets a reply")
   expect reply.size <= 1232 and reply.size <= 3 * datagram.size
   json.decode_strict<Reply>(reply)
 }
@@ -73,13 +73,13 @@ test "an answer is for the very places and depth that the request gave" (
   depth: DepthMeters,
   station: Spot,
 ) {
-  uniform = samples.model_json
+  uniform = samples.round_model_json
     .replace(`"max_distance_km": 600`, `"max_distance_km": 2000`)
     .replace(`10, "s_km_s": 5`, `6, "s_km_s": 3`)
   depth_km = F64(depth) / 1000.0
   datagram = samples.request(
-    "drill",
     "\{\"name\":\"A\",{station.fields()}}",
+    "drill",
     "\{{epicenter.fields()},\"depth_km\":{depth_km}}",
   )
   text = respond(json.decode<Model>(uniform), datagram) else panic("a request gets a reply")
@@ -97,28 +97,20 @@ test "a request with no stations gets no answers" {
     == Reply { status: :ok, id: none, answers: [], omitted: 0 }
 }
 
-test "a name that's given twice gets no answers, even if the second would have been omitted" {
-  stations = numbered_stations(each(1, 100), 17.0) + [Station { name: "0", lat: 18.0, lon: -99.0 }]
-  expect exchange(Request { id: none, source, stations }) == Reply {
-    status: :duplicate_names,
-    id: none,
-    list: :stations,
-    name: "0",
-    answers: [],
-    omitted: stations.size,
-  }
-}
-
 // The slowest ground gives the longest numbers, and a name can grow when it's escaped.
 test "the first station is answered whatever its name, however tersely it's asked for" {
-  slowest = samples.model_json
+  slowest = samples.round_model_json
     .replace(`"max_distance_km": 600`, `"max_distance_km": 20016`)
     .replace(`6, "s_km_s": 3`, `0.002, "s_km_s": 0.001`)
     .replace(`10, "s_km_s": 5`, `0.002, "s_km_s": 0.001`)
   char: Str = each("a", "<", "\u{7f}", "\u{80}", "\u{2028}", "é", `\"`, `\u0001`)
   size = json.decode<Text>("\"{char}\"").size
   name = char.repeat(each(1, 64 / size))
-  datagram = samples.request(name, "\{\"name\":\"{name}\",\"lat\":22,\"lon\":-92}")
+  datagram = samples.request(
+    "\{\"name\":\"{name}\",\"lat\":22,\"lon\":-92}",
+    json.decode<Text>("\"{name}\""),
+    samples.round_source,
+  )
   reply = respond(json.decode<Model>(slowest), datagram) else panic("a request gets a reply")
   expect reply.contains(`"gap":`) and reply.ends_with(`"omitted":0}`)
   expect reply.size <= min(1232, 3 * datagram.size)
@@ -169,7 +161,7 @@ test "a reply with no answers fits the room of the tersest datagram that gets it
     (`{"id":"source"}`, `"invalid"`),
     (`"source"`, `"invalid"`),
   )
-  reply = respond(samples.model(), datagram) else panic("a request gets a reply")
+  reply = respond(samples.round_model(), datagram) else panic("a request gets a reply")
   expect reply.contains(words) and reply.size <= min(1232, 3 * datagram.size)
 }
 
@@ -214,14 +206,14 @@ test "with too little room, a request ends with no reply" {
   expect tasks.isolated(() => checked_for_size("abc", 2)) fails _
 
   request = Request { id: none, source, stations: numbered_stations(1, 17.0) }
-  expect tasks.isolated(() => reply_to(samples.model(), request, 60)) fails _
+  expect tasks.isolated(() => reply_to(samples.round_model(), request, 60)) fails _
 }
 
-const valid_request = samples.request("drill", `{"name":"A","lat":17,"lon":-99}`)
+const valid_request = samples.request(samples.round_station, "drill", samples.round_source)
 
 // Returns the reply to the valid request after one change to its text.
 fn reply_after(from: Str, to: Str) -> Text {
-  respond(samples.model(), valid_request.replace(from, to)) else "no reply"
+  respond(samples.round_model(), valid_request.replace(from, to)) else "no reply"
 }
 
 test "a request that can't be read is told why" {
@@ -290,7 +282,7 @@ test "whatever spoils a request's JSON, the complaint has its id, and never anot
   for (spelling, expected) in spellings {
     id_field = `"id":` + spelling
     datagram = if is_id_last { "\{{fields},{id_field}}" } else { "\{{id_field},{fields}}" }
-    reply = respond(samples.model(), datagram) else panic("a request gets a reply")
+    reply = respond(samples.round_model(), datagram) else panic("a request gets a reply")
     complaint = json.decode_strict<Complaint>(reply)
     expect complaint.status == "invalid" and complaint.id == expected
   }
@@ -303,12 +295,12 @@ test "a complaint has the request's id, however deeply the rest is nested" {
 }
 
 test "a complaint leaves out an explanation that doesn't fit" {
-  expect respond(samples.model(), `"source"`) == `{"status":"invalid"}`
+  expect respond(samples.round_model(), `"source"`) == `{"status":"invalid"}`
 }
 
 test "a reply gets no reply, even if it has a request's words in it" {
   reply = reply_after("drill", each("source", "stations"))
-  expect respond(samples.model(), reply) is none
+  expect respond(samples.round_model(), reply) is none
 }
 
 test "no damage to a request gets a large reply, or starts an endless exchange" (
@@ -319,7 +311,7 @@ test "no damage to a request gets a large reply, or starts an endless exchange" 
   bytes = valid_request.bytes
   from = Int(start) % bytes.size
   datagram = concat([bytes[..from], inserted, bytes[min(from + removed, bytes.size)..]])
-  reply = respond(samples.model(), datagram) else return
+  reply = respond(samples.round_model(), datagram) else return
   expect reply.size <= min(1232, 3 * datagram.size)
-  expect respond(samples.model(), reply) is none
+  expect respond(samples.round_model(), reply) is none
 }

@@ -2,20 +2,23 @@
 import sim
 import tasks
 import server/scenarios { checkpoint, send_sigterm, udp_connect_to, write_bytes }
-import ./samples { request }
+import ./samples { drill, request, round_source, round_station }
 
 with scenarios
 
-const near = `{"name":"A","lat":17,"lon":-99}`
-
 const flags: List<Text> = ["--listen", "127.0.0.1:8090", "--model", "model.json"]
+const model_file: (Str, [u8]) = ("model.json", samples.round_model_json)
+
+fn round_request(id: Str, stations: Str = round_station) -> Text {
+  request(stations, id, round_source)
+}
 
 fn with_server(scenario: fn()) {
-  scenarios.run(main, settings: flags, files: [("model.json", samples.model_json)], scenario)
+  scenarios.run(main, settings: flags, files: [model_file], scenario)
 }
 
 // Sends a datagram, and returns the reply, which is empty if none comes.
-fn ask(client: Str, datagram: [u8]) -> Text {
+fn exchange(client: Str, datagram: [u8]) -> Text {
   udp_connect_to(client, 8090)
   write_bytes(client, datagram, 1s).bytes().utf8_lossy()
 }
@@ -23,7 +26,7 @@ fn ask(client: Str, datagram: [u8]) -> Text {
 // At this distance the fast wave comes along the mantle, after 111.195 / 10 + 6.4 seconds.
 test "a station is told when each wave arrives, and the gap between them" {
   with_server(() => {
-    expect ask("client", request("drill", near))
+    expect exchange("client", round_request("drill"))
       == `{"status":"ok","id":"drill","answers":[{"status":"ok","name":"A","km":111.195,`
         + `"p":17.519,"s":35.039,"gap":17.520}],"omitted":0}`
   })
@@ -32,7 +35,7 @@ test "a station is told when each wave arrives, and the gap between them" {
 test "a station that's out of range is refused, and the others are still answered" {
   with_server(() => {
     far = `{"name":"B","lat":22,"lon":-99},{"name":"C","lat":17,"lon":99}`
-    expect ask("client", request("drill", "{far},{near}")).contains(
+    expect exchange("client", round_request("drill", "{far},{round_station}")).contains(
       `[{"status":"refused","name":"B","reason":"too_far"},`
         + `{"status":"refused","name":"C","reason":"outside_region"},`
         + `{"status":"ok","name":"A",`
@@ -42,27 +45,31 @@ test "a station that's out of range is refused, and the others are still answere
 
 test "a source that's out of range is refused, and its stations are counted as omitted" {
   with_server(() => {
-    expect ask("client", request("drill", near, `{"lat":16,"lon":-99,"depth_km":101}`))
+    too_deep = `{"lat":16,"lon":-99,"depth_km":101}`
+    expect exchange("client", request(round_station, "drill", too_deep))
       == `{"status":"refused","id":"drill","reason":"too_deep","answers":[],"omitted":1}`
   })
 }
 
 test "the server carries on after datagrams that aren't requests" {
   with_server(() => {
-    expected = ask("client", request("drill", near))
-    expect ask("stranger", [0, 1, 255]) == ""
-    expect ask("stranger", expected) == ""
-    expect ask("stranger", request("bad", "[".repeat(60_000))).starts_with(`{"status":"invalid"`)
-    expect ask("client", request("drill", near)) == expected
+    expected = exchange("client", round_request("drill"))
+    expect exchange("stranger", [0, 1, 255]) == ""
+    expect exchange("stranger", expected) == ""
+    expect exchange("stranger", round_request("bad", "[".repeat(60_000)))
+      .starts_with(`{"status":"invalid"`)
+    expect exchange("client", round_request("drill")) == expected
   })
 }
 
 test "clients that ask at once get the replies that they would get alone" {
   with_server(() => {
-    requests = List.filled_by(4, i => request("{i}", `{"name":"A","lon":-99,"lat":` + "{17 + i}}"))
-    alone = requests.map(datagram => ask("alone", datagram))
+    requests =
+      List.filled_by(4, i => round_request("{i}", `{"name":"A","lon":-99,"lat":` + "{17 + i}}"))
+    alone = requests.map(datagram => exchange("alone", datagram))
     expect alone.all(reply => reply.contains(`"gap":`))
-    together = simulate(only: [], () => tasks.map_index(4, i => ask("client-{i}", requests[i])))
+    together =
+      simulate(only: [], () => tasks.map_index(4, i => exchange("client-{i}", requests[i])))
     expect together == alone
   })
 }
@@ -70,11 +77,10 @@ test "clients that ask at once get the replies that they would get alone" {
 test "drills that are asked about at once each get their own alert" {
   with_server(() => {
     drills = List.filled_by(4, delay => {
-      alert = "\{\"sensors\":[{near}],\"needed\":1,\"delay_s\":{delay}}"
-      request("drill", near).replace("]}", "],\"alert\":{alert}}")
+      drill(round_station, "\"needed\":1,\"delay_s\":{delay}", round_station, "drill", round_source)
     })
 
-    replies = simulate(only: [], () => tasks.map_index(4, i => ask("client-{i}", drills[i])))
+    replies = simulate(only: [], () => tasks.map_index(4, i => exchange("client-{i}", drills[i])))
     for delay, reply in replies {
       expect reply.contains("\"at\":{17 + delay}.519,")
       expect reply.contains("\"warning\":{17 - delay}.520}")
@@ -109,12 +115,7 @@ fn poisoned_main() -> u8 {
 }
 
 fn with_poisoned_server(scenario: fn()) {
-  scenarios.run(
-    poisoned_main,
-    settings: flags,
-    files: [("model.json", samples.model_json)],
-    scenario,
-  )
+  scenarios.run(poisoned_main, settings: flags, files: [model_file], scenario)
 }
 
 test "the server carries on after more panics than it has workers" {
@@ -122,11 +123,11 @@ test "the server carries on after more panics than it has workers" {
   sim.allow_panics(panics)
   with_poisoned_server(() => {
     since = checkpoint()
-    expected = ask("client", request("drill", near))
+    expected = exchange("client", round_request("drill"))
     expect expected.contains(`"gap":`)
     for _ in 0..panics {
-      expect ask("stranger", request("poison", near)) == ""
-      expect ask("client", request("drill", near)) == expected
+      expect exchange("stranger", round_request("poison")) == ""
+      expect exchange("client", round_request("drill")) == expected
     }
 
     expect sim.panic_count() == panics and since.exit_codes() == []
@@ -137,8 +138,9 @@ test "a panic doesn't touch the requests that are being answered beside it" {
   sim.allow_panics(1)
   with_poisoned_server(() => {
     ids = ["before", "poison", "after"]
-    expected = ids.map(id => if id == "poison" { "" } else { ask("alone", request(id, near)) })
-    expect simulate(only: [], () => tasks.map(ids, id => ask(id, request(id, near)))) == expected
+    expected = ids.map(id => if id == "poison" { "" } else { exchange("alone", round_request(id)) })
+    expect simulate(only: [], () => tasks.map(ids, id => exchange(id, round_request(id))))
+      == expected
     expect expected.count(reply => reply.contains(`"gap":`)) == 2 and sim.panic_count() == 1
   })
 }
@@ -170,9 +172,9 @@ fn brittle_main() -> u8 {
 }
 
 test "the server exits with 1 if its socket fails" {
-  scenarios.run(brittle_main, settings: flags, files: [("model.json", samples.model_json)], () => {
+  scenarios.run(brittle_main, settings: flags, files: [model_file], () => {
     since = checkpoint()
-    expect ask("client", "break") == ""
+    expect exchange("client", "break") == ""
     expect since.exit_codes() == [1]
   })
 }

@@ -4,7 +4,7 @@ const epicenter = Position { lat: 16.0, lon: -99.0 }
 
 // Returns why the sample model is refused after one change to its text.
 fn complaint(from: Str, to: Str) -> Text {
-  _ = json.decode_strict<Model>(samples.model_json.replace(from, to)) catch e { return "{e}" }
+  _ = json.decode_strict<Model>(samples.round_model_json.replace(from, to)) catch e { return "{e}" }
   "accepted"
 }
 
@@ -42,7 +42,7 @@ test "a model may have 2000 layers, but no more" {
 }
 
 test "the edges of the range are inside it" {
-  model = samples.model()
+  model = samples.round_model()
   corner = Position { lat: each(14.0, 22.0), lon: each(-106.0, -92.0) }
   expect model.source_depth(corner, 0.0) == 0.0
   expect model.source_depth(corner, 100.0) == 100.0
@@ -50,14 +50,14 @@ test "the edges of the range are inside it" {
 }
 
 test "a place just outside the region is refused" {
-  model = samples.model()
+  model = samples.round_model()
   (lat, lon) = each((13.999, -99.0), (22.001, -99.0), (16.0, -106.001), (16.0, -91.999))
   expect model.source_depth(Position { lat, lon }, 10.0) fails :outside_region
   expect model.station_distance(epicenter, Position { lat, lon }) fails :outside_region
 }
 
 test "depth and distance have limits" {
-  model = samples.model()
+  model = samples.round_model()
   expect model.source_depth(epicenter, -0.001) fails :above_surface
   expect model.source_depth(epicenter, 100.001) fails :too_deep
 

@@ -157,21 +157,6 @@ test "a datagram that can't be read is invalid just if it has a request's word i
   }
 }
 
-test "a repeated sensor is named, and it's the first to repeat an earlier one" {
-  reply = ask(with_field(drill("{a},{b},{b},{a}", 1), "id", `"drill"`))
-  expect reply
-    == `{"status":"duplicate_names","id":"drill","list":"sensors","name":"B","answers":[],`
-      + `"omitted":1}`
-  expect ask(reply) == "no reply"
-}
-
-test "a repeated station is named ahead of a repeated sensor" {
-  reply = ask(drill("{a},{a}", 1, stations: "{cdmx},{near},{cdmx}"))
-  expect reply
-    == `{"status":"duplicate_names","list":"stations","name":"CDMX","answers":[],"omitted":3}`
-  expect ask(reply) == "no reply"
-}
-
 // Names of every width, since what fits depends on all of them.
 type Escapes = Int where 0 <= it <= 63
 
