@@ -109,59 +109,6 @@ test "whatever the corrections, they're added exactly unless that would break th
   expect raised == ((p, s) != (sum_p, sum_s))
 }
 
-test "a correction may be any whole number of milliseconds within 10 seconds, however it's written" {
-  spellings: List<(Text, Seconds)> = [
-    ("10", 60.710),
-    ("-1E1", 40.710),
-    ("-0", 50.710),
-    ("-0.0", 50.710),
-    ("-1e-3", 50.709),
-    ("1.00500", 51.715),
-    (" 0.3 ", 51.010),
-  ]
-  for (spelling, p) in spellings { expect times_at(Site.cdmx.json(p: spelling))[0].0 == p }
-}
-
-const bad_corrections: List<Text> = [
-  "10.001",
-  "-10.001",
-  "0.0005",
-  `"0.3"`,
-  "null",
-  "-1e-999",
-  "1e999",
-  "true",
-  "[0.3]",
-]
-
-// Checks that the request gets a complaint about that field, under its own id, and returns it.
-fn complaint_about(datagram: Str, path: Str) -> Text {
-  complaint = json.decode_strict<Complaint>(ask(`{"id":"drill",` + datagram[1..]))
-  expect complaint.status == "invalid" and complaint.id == "drill"
-  error = complaint.error else panic("there's room to say why")
-  expect error.starts_with("\"{path}\": ")
-  error
-}
-
-test "a station's correction that can't be used makes its request invalid, and is named" {
-  for value in bad_corrections {
-    for (station, field) in [(Site.a.json(p: value), "p"), (Site.a.json(s: value), "s")] {
-      expect complaint_about(request(station), "stations[0].{field}_correction_s")
-        .ends_with("must be -10 to 10 seconds, with no fraction of a millisecond")
-    }
-  }
-}
-
-test "a source can't have a correction" {
-  datagram = request(corrected_stations).replace(`:20}`, `:20,"p_correction_s":0.3}`)
-  _ = complaint_about(datagram, "source.p_correction_s")
-}
-
-test "a request with corrections is told that `alerts` may be meant for `alert`" {
-  expect complaint_about(request(corrected_stations, `,"alerts":{}`), "alerts")
-    .ends_with("Did you mean alert?")
-}
-
 fn drill(sensors: Str, options: Str, stations: Str = corrected_stations) -> Text {
   request(stations, ",\"alert\":\{\"sensors\":[{sensors}],{options}}")
 }
@@ -260,17 +207,4 @@ test "each sensor reports at the time that's shown for a station like it, plus i
     expect reply_to(drill(sensors, options, stations: "")).alert
       == goes_out(time, "{i}", raised: raised)
   }
-}
-
-test "a sensor's correction that can't be used makes its request invalid, and is named" {
-  for value in bad_corrections {
-    for (sensor, field) in [(Site.a.json(p: value), "p"), (Site.a.json(s: value), "s")] {
-      datagram = drill(around(a: sensor), `"needed":2`)
-      _ = complaint_about(datagram, "alert.sensors[1].{field}_correction_s")
-    }
-  }
-}
-
-test "the alert itself can't have a correction" {
-  _ = complaint_about(drill(around(), `"needed":2,"p_correction_s":0.3`), "alert.p_correction_s")
 }

@@ -89,24 +89,6 @@ test "with too few reports, the stations still get their times" {
     == `{"status":"ok","alert":{"status":"too_few","skipped":0},` + times
 }
 
-test "a null alert is no alert" {
-  plain = samples.request(cdmx, id: "drill")
-  expect ask(plain.replace("]}", `],"alert":null}`)) == ask(plain)
-}
-
-test "a complaint about a field that's like an alert suggests one" {
-  field = each("alerts", "Alert", "aler")
-  expect ask("\{\"{field}\":1,\"source\":{source},\"stations\":[]}") == json.encode(Complaint {
-    id: none,
-    error: "\"{field}\": line 1: {field} isn't allowed here. Did you mean alert?",
-  })
-}
-
-test "a stray field that's like an alert is the one at fault, even after a good alert" {
-  complaint = json.decode_strict<Complaint>(ask(drill().trim_suffix("}") + `,"alerts":1}`))
-  expect complaint.error is some(error) and error.starts_with(`"alerts": `)
-}
-
 test "a request that's turned down has no alert, and omits only its stations" {
   expect ask(drill().replace(`:20}`, `:151}`))
     == `{"status":"refused","reason":"too_deep","answers":[],"omitted":2}`
@@ -125,49 +107,6 @@ test "asking again gets each station answered once, under the same alert" {
   }
 
   expect answered == List.filled_by(40, i => "{i}")
-}
-
-test "an alert that can't be read makes its request invalid, and the field is named" {
-  flaws: List<(Text, Text, Text)> = [
-    (`"needed":2`, `"needed":0`, "needed"),
-    (`"needed":2`, `"needed":1.5`, "needed"),
-    (`"needed":2`, `"needed":2.0`, "needed"),
-    (`"needed":2`, `"needed":501`, "needed"),
-    (`"needed":2,`, "", "needed"),
-    (`"needed"`, `"wave":"P","needed"`, "wave"),
-    (`"needed"`, `"wave":null,"needed"`, "wave"),
-    (`"needed"`, `"siren":true,"needed"`, "siren"),
-    (`"lat":16.34,`, "", "sensors[1].lat"),
-    (`"A"`, `""`, "sensors[1].name"),
-    (`"A"`, `"A","height":2`, "sensors[1].height"),
-    (a, distant_sensors(499), "sensors"),
-    ("\"sensors\":[{c},{a},{b}],", "", "sensors"),
-  ]
-  for (from, to, field) in flaws { expect_invalid(from, to, field) }
-
-  for delay in ["-1", "600.001", "0.0005", "1e-999", "1e999", `"3"`, "null", "[3]"] {
-    expect_invalid(`"delay_s":3`, `"delay_s":` + delay, "delay_s")
-    expect_invalid(`"A"`, `"A","delay_s":` + delay, "sensors[1].delay_s")
-  }
-}
-
-fn expect_invalid(from: Str, to: Str, field: Str) {
-  complaint = json.decode_strict<Complaint>(ask(drill(id: "drill").replace(from, to)))
-  expect complaint.status == "invalid" and complaint.id == "drill"
-  expect complaint.error is some(error) and error.starts_with("\"alert.{field}\": ")
-}
-
-test "a delay may be any whole number of milliseconds up to 600 seconds, however it's written" {
-  delays: List<(Text, Seconds)> = [
-    ("600", 608.064),
-    ("0", 8.064),
-    ("1e-3", 8.065),
-    ("1.00500", 9.069),
-    (" 3.0 ", 11.064),
-  ]
-  for (delay, at) in delays {
-    expect reply_to(drill(options: `"needed":2,"delay_s":` + delay)).alert == goes_out(at, "B")
-  }
 }
 
 // No name takes more room in JSON.

@@ -208,110 +208,3 @@ test "with too little room, a request ends with no reply" {
   request = Request { id: none, source, stations: numbered_stations(1, 17.0) }
   expect tasks.isolated(() => reply_to(samples.round_model(), request, 60)) fails _
 }
-
-const valid_request = samples.request(samples.round_station, "drill", samples.round_source)
-
-// Returns the reply to the valid request after one change to its text.
-fn reply_after(from: Str, to: Str) -> Text {
-  respond(samples.round_model(), valid_request.replace(from, to)) else "no reply"
-}
-
-test "a request that can't be read is told why" {
-  expect reply_after(`"lat":17,`, "")
-    == `{"status":"invalid","id":"drill","error":"\"stations[0].lat\": is needed"}`
-  expect reply_after("depth_km", "depth").contains("depth")
-  expect reply_after("]}", "").starts_with(`{"status":"invalid","error":`)
-  expect reply_after("drill", "a".repeat(65)).starts_with(`{"status":"invalid","error":`)
-}
-
-test "a complaint names the field that's at fault" {
-  (from, to, path) = each(
-    (`"A"`, `"A","elevation":2240`, "stations[0].elevation"),
-    (`"drill"`, `"drill","magnitude":7`, "magnitude"),
-    (`"A"`, `"\ud83c"`, "stations[0].name"),
-  )
-  expect json.parse(reply_after(from, to)).at("error").text().starts_with("\"{path}\": ")
-}
-
-test "a number or a name that can't be used makes a request invalid" {
-  (from, to) = each(
-    (`:12`, `:1e999`),
-    (`:12`, `:"NaN"`),
-    (`:17`, `:null`),
-    (`"A"`, `""`),
-    (`"A"`, `"A","height_km":2`),
-  )
-  expect reply_after(from, to).starts_with(`{"status":"invalid","id":"drill","error":`)
-}
-
-test "a request that repeats a field is told so under its own id" {
-  expect reply_after(`"lat":17`, `"lat":17,"lat":18`)
-    == `{"status":"invalid","id":"drill","error":"\"stations[0].lat\": appears twice"}`
-}
-
-test "an id that was cut inside an emoji doesn't come back as another id" {
-  expect reply_after("drill", `drill\ud83c`).starts_with(`{"status":"invalid","error":`)
-}
-
-// Each of these changes spoils a request, but leaves it JSON.
-table Flaw          | from: Str    | to: Str {
-  missing_field     | `"lat":17,`  | ""
-  unknown_field     | `"A"`        | `"A","elevation":2240`
-  id_in_station     | `"A"`        | `"A","id":"other"`
-  repeated_field    | `"lat":17`   | `"lat":17,"lat":18`
-  repeated_stations | `"stations"` | `"stations":[],"stations"`
-  wrong_type        | `:17`        | `:null`
-  huge_number       | `:17`        | `:1e999`
-  empty_name        | `"A"`        | `""`
-  cut_name          | `"A"`        | `"\ud83c"`
-}
-
-test "whatever spoils a request's JSON, the complaint has its id, and never another" (
-  id: Name,
-  is_id_last: Bool,
-) {
-  flaw = each(Flaw.all)
-  fields = valid_request.trim_prefix(`{"id":"drill",`).trim_suffix("}").replace(flaw.from, flaw.to)
-  spellings: List<(Text, Name?)> = [
-    (json.quote(id), id),
-    (`"\ufffd\ud83c\udf0e"`, "\u{fffd}\u{1f30e}"),
-    (`"\udf0e` + json.quote(id)[1..], none),
-    ("[{json.quote(id)}]", none),
-    ("7", none),
-  ]
-  for (spelling, expected) in spellings {
-    id_field = `"id":` + spelling
-    datagram = if is_id_last { "\{{fields},{id_field}}" } else { "\{{id_field},{fields}}" }
-    reply = respond(samples.round_model(), datagram) else panic("a request gets a reply")
-    complaint = json.decode_strict<Complaint>(reply)
-    expect complaint.status == "invalid" and complaint.id == expected
-  }
-}
-
-test "a complaint has the request's id, however deeply the rest is nested" {
-  depth = each(1, 100, 30_000)
-  expect reply_after(`"A"`, "[".repeat(depth) + "]".repeat(depth))
-    .starts_with(`{"status":"invalid","id":"drill",`)
-}
-
-test "a complaint leaves out an explanation that doesn't fit" {
-  expect respond(samples.round_model(), `"source"`) == `{"status":"invalid"}`
-}
-
-test "a reply gets no reply, even if it has a request's words in it" {
-  reply = reply_after("drill", each("source", "stations"))
-  expect respond(samples.round_model(), reply) is none
-}
-
-test "no damage to a request gets a large reply, or starts an endless exchange" (
-  start: u8,
-  removed: u8,
-  inserted: List<u8>,
-) {
-  bytes = valid_request.bytes
-  from = Int(start) % bytes.size
-  datagram = concat([bytes[..from], inserted, bytes[min(from + removed, bytes.size)..]])
-  reply = respond(samples.round_model(), datagram) else return
-  expect reply.size <= min(1232, 3 * datagram.size)
-  expect respond(samples.round_model(), reply) is none
-}

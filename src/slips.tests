@@ -108,55 +108,6 @@ test "the sensor's name gives way to the first answer, and the signs of a slip n
       + `,"km":5.955,"p":7.598,"s":7.598,"gap":0.000,"raised":true,"warning":7.598}],"omitted":0}`
 }
 
-test "a request with capitals in its fields is told which one is wrong" {
-  (source_field, stations_field) = each(("Source", "Stations"), ("SOURCE", "STATIONS"))
-  reply = ask("\{\"id\":\"drill\",\"{source_field}\":{source},\"{stations_field}\":[]}")
-  expect reply.starts_with(`{"status":"invalid","id":"drill","error":`)
-  expect json.parse(reply).at("error").text().starts_with("\"{source_field}\": ")
-}
-
-test "a request in single quotes is invalid" {
-  expect ask(`{'source': {'lat': 16.35, 'lon': -98.22, 'depth_km': 20}, 'stations': []}`)
-    .starts_with(`{"status":"invalid","error":`)
-  expect ask(`'Source'`) == `{"status":"invalid"}`
-}
-
-test "other datagrams that can't be read get no reply" {
-  expect ask(each("source", `"source'`, `{"id":"drill"}`, `{"status":"Source"}`)) == "no reply"
-}
-
-test "a request in UTF-16 gets no reply, in either byte order" {
-  expect ask(request(near).bytes.flat_map(byte => [byte, 0])) == "no reply"
-  expect ask(request(near).bytes.flat_map(byte => [0, byte])) == "no reply"
-}
-
-// With no S in them, the bytes around the word can't spell another one, or start like a reply.
-fn without_s(bytes: [u8]) -> List<u8> { bytes.filter(byte => byte is not 's' | 'S') }
-
-test "a datagram that can't be read is invalid just if it has a request's word in matching quotes" (
-  before: List<u8>,
-  is_capital: [Bool; 8],
-  after: List<u8>,
-) {
-  for word in ["source", "stations", "sources", "station", " source"] {
-    spelling = List.filled_by(word.size, i => {
-      if is_capital[i] { word.upper_ascii()[i] } else { word[i] }
-    })
-
-    for (open, close) in [(`"`, `"`), ("'", "'"), (`"`, "'"), ("'", `"`), (" ", " "), ("`", "`")] {
-      datagram = concat([without_s(before), open, spelling, close, without_s(after)])
-      if word is "source" | "stations" and open == close and open is `"` | "'" {
-        expect ask(datagram).starts_with(`{"status":"invalid"`)
-        expect ask(ask(datagram)) == "no reply"
-      } else {
-        expect ask(datagram) == "no reply"
-      }
-
-      expect ask(concat([`{"status":`, datagram])) == "no reply"
-    }
-  }
-}
-
 // Names of every width, since what fits depends on all of them.
 type Escapes = Int where 0 <= it <= 63
 

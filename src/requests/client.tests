@@ -38,9 +38,9 @@ pub fn warnings(reply: Reply) -> List<Seconds?> { arrivals(reply).map(times => t
 // Checks that a request with the id "drill" gets a complaint about that field, under that id.
 // Returns what the complaint says.
 pub fn complaint_about(datagram: Str, path: Str) -> Text {
-  complaint = json.decode_strict<Complaint>(ask(datagram))
-  expect complaint.status == "invalid" and complaint.id == "drill"
-  error = complaint.error else panic("there's room to say why")
+  reply = ask(datagram)
+  expect reply.starts_with(`{"status":"invalid","id":"drill","error":`)
+  error = json.decode_strict<Complaint>(reply).error else panic("there's room to say why")
   expect error.starts_with("\"{path}\": ")
   error
 }
