@@ -1,5 +1,6 @@
 // The models, places and requests that the tests share.
 import json
+import ./corrections { Corrections }
 import ./model { Model }
 import ./protocol { Alert, Broadcast, Name }
 import ./rays { Seconds, Wave }
@@ -24,6 +25,14 @@ pub table Site | label: Str | lat: F64 | lon: F64 | p: Seconds? | s: Seconds? {
 // Returns none for a site that's out of range.
 pub fn Site.time(self, wave: Wave) -> Seconds? {
   if wave is :p { @p } else { @s }
+}
+
+pub type SiteInRange = Site where it.p is not none
+
+// The wave's time in the table, plus the correction for that wave.
+pub fn Site.plain_sum(self, wave: Wave, corrections: Corrections) -> Seconds {
+  time = @time(wave) else panic("the site is in range")
+  time + if wave is :p { corrections.p } else { corrections.s }
 }
 
 // Writes a station or a sensor. The corrections and the delay are JSON, so they can be misspelled.

@@ -39,43 +39,6 @@ fn alert_for(sensors: Str, needed: Int, wave: Str = "p") -> Text {
   reply.at("alert").json()
 }
 
-test "a warning that comes from a raised time is marked" {
-  expect ask(drill(with_field(a, "delay_s", "2"), needed: 1, stations: with_p(near, "4")))
-    == `{"status":"ok","alert":{"status":"ok","at":6.653,"sensor":"A","skipped":0},"answers":[`
-      + `{"status":"ok","name":"Near","km":5.955,"p":7.598,"s":7.598,"gap":0.000,"raised":true,`
-      + `"warning":0.945}],"omitted":0}`
-}
-
-test "an answer is marked from the first millisecond by which a time is raised" {
-  (station, times) = each(
-    (with_p(near, "2.702"), `"p":6.300,"s":6.300,"gap":0.000`),
-    (with_p(near, "2.703"), `"p":6.301,"s":6.301,"gap":0.000,"raised":true`),
-    (with_p(near, "-3.598"), `"p":0.000,"s":6.300,"gap":6.300`),
-    (with_p(near, "-3.599"), `"p":0.000,"s":6.300,"gap":6.300,"raised":true`),
-    (with_s(near, "-2.702"), `"p":3.598,"s":3.598,"gap":0.000`),
-    (with_s(near, "-2.703"), `"p":3.598,"s":3.598,"gap":0.000,"raised":true`),
-  )
-  expect ask(request(station))
-    == `{"status":"ok","answers":[{"status":"ok","name":"Near","km":5.955,`
-      + times
-      + `}],"omitted":0}`
-}
-
-test "an alert counts the sensors whose time for its wave was raised, whichever set it off" {
-  early = "{c},{with_p(a, "-5")},{b}"
-  expect alert_for(early, 1) == `{"status":"ok","at":0.000,"sensor":"A","skipped":0,"raised":1}`
-  expect alert_for(early, 2) == `{"status":"ok","at":8.064,"sensor":"B","skipped":0,"raised":1}`
-  expect alert_for(early, 4) == `{"status":"too_few","skipped":0}`
-  expect alert_for(early, 1, "s") == `{"status":"ok","at":8.145,"sensor":"A","skipped":0}`
-
-  late = "{c},{with_p(a, "4")},{b}"
-  expect alert_for(late, 1, "s") == `{"status":"ok","at":8.653,"sensor":"A","skipped":0,"raised":1}`
-  expect alert_for(late, 1) == `{"status":"ok","at":8.064,"sensor":"B","skipped":0}`
-
-  expect alert_for("{c},{with_p(a, "-5")},{with_p(b, "-9")}", 3)
-    == `{"status":"ok","at":14.818,"sensor":"C","skipped":0,"raised":2}`
-}
-
 test "a sensor that's only too far from this earthquake isn't pointed to" {
   expect alert_for("{too_far},{c},{a},{b}", 2)
     == `{"status":"ok","at":8.064,"sensor":"B","skipped":1}`

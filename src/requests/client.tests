@@ -4,7 +4,7 @@ import ../lookup
 import ../model { Model }
 import ../protocol { Arrivals, Complaint, Reply }
 import ../rays { Seconds }
-import ../samples { example_model }
+import ../samples { example_model, request }
 
 // Returns none if there's no reply. Every reply is checked against the limit on its size.
 pub fn send(datagram: [u8], model: Model = example_model()) -> Text? {
@@ -31,6 +31,11 @@ pub fn arrivals(reply: Reply) -> List<Arrivals> {
     :ok(times) = answer.outcome.value else panic("the station is in range")
     times
   })
+}
+
+// Asks about these stations, and returns each one's `p`, `s` and `gap`.
+pub fn times_at(stations: Str) -> List<(Seconds, Seconds, Seconds)> {
+  arrivals(read_reply(request(stations))).map(times => (times.p, times.s, times.gap))
 }
 
 pub fn warnings(reply: Reply) -> List<Seconds?> { arrivals(reply).map(times => times.warning) }
