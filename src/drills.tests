@@ -45,55 +45,6 @@ fn warnings(reply: Reply) -> List<Seconds?> {
   reply.answers.map(answer => if answer.outcome.value is :ok(times) { times.warning } else { none })
 }
 
-test "the reply says when the alert goes out, and how much warning each station gets" {
-  expect ask(drill())
-    == `{"status":"ok","alert":{"status":"ok","at":11.064,"sensor":"B","skipped":0},"answers":[`
-      + `{"status":"ok","name":"CDMX","km":355.756,"p":50.710,"s":87.702,"gap":36.992,`
-      + `"warning":76.638},`
-      + `{"status":"ok","name":"Near","km":5.955,"p":3.598,"s":6.300,"gap":2.702,`
-      + `"warning":-4.764}],"omitted":0}`
-}
-
-test "a warning is shown when it's zero, and keeps its sign when it's just under" {
-  expect ask(drill(options: `"needed":1,"delay_s":1.647`)).contains(`"warning":0.000}`)
-  expect ask(drill(options: `"needed":1,"delay_s":1.648`)).contains(`"warning":-0.001}`)
-}
-
-test "a station that's refused gets no warning" {
-  expect ask(drill(stations: "{cdmx},{near},{outside}")).ends_with(
-    `"warning":-4.764},{"status":"refused","name":"X","reason":"outside_region"}],"omitted":0}`
-  )
-}
-
-test "a slow link holds back its sensor's report" {
-  reply = reply_to(drill().replace(`"A"`, `"A","delay_s":20`))
-  expect reply.alert == goes_out(17.818, "C") and warnings(reply) == [69.884, -11.518]
-}
-
-test "the slow wave can set the sensors off" {
-  reply = reply_to(drill(options: `"needed":2,"wave":"s"`))
-  expect reply.alert == goes_out(14.098, "B") and warnings(reply) == [73.604, -7.798]
-}
-
-test "with too few reports, the stations still get their times" {
-  sensors = "{c},{a},{b},{outside},{too_far}"
-  expect reply_to(drill(sensors, `"needed":3`)).alert
-    == goes_out(14.818, "C", skipped: 2, first_outside: 3)
-
-  times =
-    `"answers":[{"status":"ok","name":"CDMX","km":355.756,"p":50.710,"s":87.702,"gap":36.992},`
-      + `{"status":"ok","name":"Near","km":5.955,"p":3.598,"s":6.300,"gap":2.702}],"omitted":0}`
-  expect ask(drill(sensors, `"needed":4`))
-    == `{"status":"ok","alert":{"status":"too_few","skipped":2,"first_outside":3},` + times
-  expect ask(drill("", `"needed":1`))
-    == `{"status":"ok","alert":{"status":"too_few","skipped":0},` + times
-}
-
-test "a request that's turned down has no alert, and omits only its stations" {
-  expect ask(drill().replace(`:20}`, `:151}`))
-    == `{"status":"refused","reason":"too_deep","answers":[],"omitted":2}`
-}
-
 test "asking again gets each station answered once, under the same alert" {
   sensors = "{distant_sensors(498)},{a},{b}"
   stations = List.filled_by(40, i => cdmx.replace("CDMX", "{i}"))

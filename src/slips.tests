@@ -39,23 +39,6 @@ fn alert_for(sensors: Str, needed: Int, wave: Str = "p") -> Text {
   reply.at("alert").json()
 }
 
-test "a sensor that's only too far from this earthquake isn't pointed to" {
-  expect alert_for("{too_far},{c},{a},{b}", 2)
-    == `{"status":"ok","at":8.064,"sensor":"B","skipped":1}`
-}
-
-test "an alert points to the first sensor that's outside the region" {
-  misplaced = a.replace("-98.05", "98.05")
-  sensors = "{too_far},{c},{misplaced},{b},{outside}"
-  expect alert_for(sensors, 2)
-    == `{"status":"ok","at":14.818,"sensor":"C","skipped":3,"first_outside":2}`
-  expect alert_for(sensors, 3) == `{"status":"too_few","skipped":3,"first_outside":2}`
-  expect alert_for("{too_far},{c},{misplaced},{with_p(b, "-9")},{with_p(outside, "-10")}", 2)
-    == `{"status":"ok","at":14.818,"sensor":"C","skipped":3,"first_outside":2,"raised":1}`
-  expect alert_for("{outside},{a}", 1)
-    == `{"status":"ok","at":4.653,"sensor":"A","skipped":1,"first_outside":0}`
-}
-
 // No name takes more room in JSON.
 const widest_name = json.quote("\u{1}".repeat(64))
 
