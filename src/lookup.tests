@@ -1,73 +1,25 @@
+// The checks on a reply's size, and why they never end a request. The other tests of whole requests
+// are in requests/.
 import sim
 import tasks
-import ./protocol { Broadcast, Name, Shortfall, Source }
-import ./samples
-
-const source = Source { lat: 16.0, lon: -99.0, depth_km: 12.0 }
-
-// Some of these places are too far from the source, and some are outside the region.
-type Latitude = Int where 13 <= it <= 23
-type StationCount = Int where 0 <= it <= 120
-
-// Sends a request as a client would, checks the size of the reply, and reads it. Corrections of 0
-// are left out, since they'd only give the reply more room.
-fn exchange(request: Request) -> Reply {
-  datagram = json.encode(request).replace(`,"p_correction_s":0.000,"s_correction_s":0.000`, "")
-  expect not datagram.contains("correction")
-  reply = respond(samples.round_model(), datagram) else panic("a request gets a reply")
-  expect reply.size <= 1232 and reply.size <= 3 * datagram.size
-  json.decode_strict<Reply>(reply)
-}
-
-fn numbered_stations(count: Int, lat: F64) -> List<Station> {
-  List.filled_by(count, i => Station { name: "{i}", lat, lon: -99.0 })
-}
-
-test "asking again for the omitted stations gets each one answered once" (
-  count: StationCount,
-  lat: Latitude,
-) {
-  stations = numbered_stations(count, F64(lat))
-  var answered = List<Name>()
-  while answered.size < count {
-    reply = exchange(Request { id: none, source, stations: copy stations[answered.size..] })
-    expect not reply.answers.is_empty()
-    answered.append(reply.answers.map(answer => answer.name))
-    expect answered.size + reply.omitted == count
-  }
-
-  expect answered == stations.map(station => station.name)
-}
-
-test "a reply is filled before any station is omitted" {
-  reply = exchange(Request { id: none, source, stations: numbered_stations(100, 17.0) })
-  expect reply.answers.size == 15 and reply.omitted == 85
-  one_more = Reply { ..reply, answers: reply.answers + [reply.answers[14]], omitted: 84 }
-  expect json.encode(one_more).size > 1232
-}
-
-test "a request with no stations gets no answers" {
-  expect exchange(Request { id: none, source, stations: [] })
-    == Reply { status: :ok, id: none, answers: [], omitted: 0 }
-}
+import ./protocol { Broadcast, Name, Shortfall }
+import ./requests/client { ask }
+import ./samples { drill, near, request, round_model_json, round_source, widest_name }
 
 // The slowest ground gives the longest numbers, and a name can grow when it's escaped.
 test "the first station is answered whatever its name, however tersely it's asked for" {
-  slowest = samples.round_model_json
+  slowest = round_model_json
     .replace(`"max_distance_km": 600`, `"max_distance_km": 20016`)
     .replace(`6, "s_km_s": 3`, `0.002, "s_km_s": 0.001`)
     .replace(`10, "s_km_s": 5`, `0.002, "s_km_s": 0.001`)
   char: Str = each("a", "<", "\u{7f}", "\u{80}", "\u{2028}", "é", `\"`, `\u0001`)
   size = json.decode<Text>("\"{char}\"").size
   name = char.repeat(each(1, 64 / size))
-  datagram = samples.request(
-    "\{\"name\":\"{name}\",\"lat\":22,\"lon\":-92}",
-    json.decode<Text>("\"{name}\""),
-    samples.round_source,
-  )
-  reply = respond(json.decode<Model>(slowest), datagram) else panic("a request gets a reply")
+
+  // The name is put in last, so that it's spelled as it is above.
+  datagram = request(`{"name":"?","lat":22,"lon":-92}`, "?", round_source).replace("?", name)
+  reply = ask(datagram, json.decode<Model>(slowest))
   expect reply.contains(`"gap":`) and reply.ends_with(`"omitted":0}`)
-  expect reply.size <= min(1232, 3 * datagram.size)
 }
 
 // The next four tests are why the size checks never end a request. A text takes no more room in
@@ -90,7 +42,7 @@ test "no character has a shorter spelling in a request than it gets in a reply" 
 }
 
 test "a first answer with the widest numbers fits the room of the tersest request" {
-  name: Name = each("a", "\u{1}".repeat(64))
+  name: Name = each("a", widest_name)
   id: Name? = each(none, name)
   widest = "-9223372036854775.807"
   (km, time) = (json.decode<Kilometers>(widest), json.decode<rays.Seconds>(widest))
@@ -100,13 +52,12 @@ test "a first answer with the widest numbers fits the room of the tersest reques
   )
   answers: List<Answer> = [Answer { name, outcome: format.Flat(outcome) }]
   reply = Reply { status: :ok, id, answers, omitted: 65_535 }
-  request = tersest_request(id, [name])
-  expect json.encode(reply).size <= min(1232, 3 * request.size)
+  expect json.encode(reply).size <= min(1232, 3 * tersest_request(id, [name]).size)
 }
 
 test "a reply with no answers fits the room of the tersest datagram that gets it" {
-  id: Name? = each(none, "a", "\u{1}".repeat(64))
-  name: Name = each("a", "\u{1}".repeat(64))
+  id: Name? = each(none, "a", widest_name)
+  name: Name = each("a", widest_name)
   (datagram, words) = each(
     (tersest_request(id, []), `"refused"`),
     (tersest_request(id, [name, name]), `"duplicate_names"`),
@@ -115,12 +66,11 @@ test "a reply with no answers fits the room of the tersest datagram that gets it
     (`{"id":"source"}`, `"invalid"`),
     (`"source"`, `"invalid"`),
   )
-  reply = respond(samples.round_model(), datagram) else panic("a request gets a reply")
-  expect reply.contains(words) and reply.size <= min(1232, 3 * datagram.size)
+  expect ask(datagram).contains(words)
 }
 
 test "an alert with the widest numbers fits too, with a first answer or with its sensor's name" {
-  name: Name = each("a", "\u{1}".repeat(64))
+  name: Name = each("a", widest_name)
   id: Name? = each(none, name)
   widest = "-9223372036854775.807"
   (km, time) = (json.decode<Kilometers>(widest), json.decode<rays.Seconds>(widest))
@@ -138,20 +88,19 @@ test "an alert with the widest numbers fits too, with a first answer or with its
   expect json.encode(named).size <= min(1232, 3 * tersest_drill(id, [], [name]).size)
 }
 
-// Has no spaces, and one digit for each number.
-fn tersest_request(id: Name?, names: [Name]) -> Text {
-  id_field = if id is some(text) { "\"id\":{json.quote(text)}," } else { "" }
-  stations = tersest_places(names)
-  "\{{id_field}\"source\":\{\"lat\":0,\"lon\":0,\"depth_km\":0},\"stations\":[{stations}]}"
-}
-
-fn tersest_drill(id: Name?, stations: [Name], sensors: [Name]) -> Text {
-  alert = "\{\"sensors\":[{tersest_places(sensors)}],\"needed\":1}"
-  "{tersest_request(id, stations).trim_suffix("}")},\"alert\":{alert}}"
-}
+// These have one digit for each number.
+const tersest_source = `{"lat":0,"lon":0,"depth_km":0}`
 
 fn tersest_places(names: [Name]) -> Text {
   names.map(name => "\{\"name\":{json.quote(name)},\"lat\":0,\"lon\":0}").join(",")
+}
+
+fn tersest_request(id: Name?, stations: [Name]) -> Text {
+  request(tersest_places(stations), id, tersest_source)
+}
+
+fn tersest_drill(id: Name?, stations: [Name], sensors: [Name]) -> Text {
+  drill(tersest_places(sensors), `"needed":1`, tersest_places(stations), id, tersest_source)
 }
 
 test "with too little room, a request ends with no reply" {
@@ -159,6 +108,6 @@ test "with too little room, a request ends with no reply" {
   expect checked_for_size("abc", 3) == "abc"
   expect tasks.isolated(() => checked_for_size("abc", 2)) fails _
 
-  request = Request { id: none, source, stations: numbered_stations(1, 17.0) }
-  expect tasks.isolated(() => reply_to(samples.round_model(), request, 60)) fails _
+  asked = read_request(request(near))
+  expect tasks.isolated(() => reply_to(samples.example_model(), asked, 60)) fails _
 }

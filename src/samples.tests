@@ -66,6 +66,9 @@ pub const c = Site.c.json()
 pub const outside = Site.outside.json()
 pub const too_far = Site.too_far.json()
 
+// No name takes more room in JSON.
+pub const widest_name = "\u{1}".repeat(64)
+
 // A crust 30 km thick, over a faster mantle. The numbers are round, so that times can be worked out
 // by hand.
 pub const round_model_json = `

@@ -17,7 +17,9 @@ pub fn ask(datagram: [u8], model: Model = example_model()) -> Text {
   send(datagram, model) else panic("a request gets a reply")
 }
 
-pub fn read_reply(datagram: [u8]) -> Reply { json.decode_strict<Reply>(ask(datagram)) }
+pub fn read_reply(datagram: [u8], model: Model = example_model()) -> Reply {
+  json.decode_strict<Reply>(ask(datagram, model))
+}
 
 // Returns the JSON of the reply's alert.
 pub fn alert_in(datagram: [u8]) -> Text {
