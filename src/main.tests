@@ -1,8 +1,8 @@
 // These tests run the real main on a simulated network and clock.
 import sim
 import tasks
-import server/scenarios { checkpoint, send_sigterm, udp_connect_to, write_bytes }
-import ./samples { drill, request, round_source, round_station }
+import server/scenarios { checkpoint, send_sigterm, start, udp_connect_to, write_bytes, write_file }
+import ./samples { cdmx, drill, example_model_json, request, round_source, round_station }
 
 with scenarios
 
@@ -176,6 +176,23 @@ test "the server exits with 1 if its socket fails" {
     since = checkpoint()
     expect exchange("client", "break") == ""
     expect since.exit_codes() == [1]
+  })
+}
+
+test "an edited model takes effect at a restart, and one with an unknown field is refused" {
+  scenarios.run(main, settings: flags, files: [("model.json", example_model_json)], () => {
+    narrower = example_model_json.replace(`"max_distance_km": 600`, `"max_distance_km": 300`)
+    write_file("model.json", narrower)
+    expect exchange("client", request(cdmx)).contains(`"p":50.710,"s":87.702`)
+
+    start(flags)
+    expect exchange("client", request(cdmx)).contains(`"reason":"too_far"`)
+
+    send_sigterm()
+    write_file("model.json", narrower.replace(`"region"`, `"name":"Oaxaca","region"`))
+    since = checkpoint()
+    start(flags)
+    expect since.exit_codes() == [2]
   })
 }
 

@@ -5,9 +5,9 @@ import ./model { Model }
 import ./protocol { Alert, Broadcast, Name }
 import ./rays { Seconds, Wave }
 
-const example_json: [u8] = embed "../models/example.json"
+pub const example_model_json: [u8] = embed "../models/example.json"
 
-pub fn example_model() -> Model { json.decode_strict<Model>(example_json) }
+pub fn example_model() -> Model { json.decode_strict<Model>(example_model_json) }
 
 pub const example_source = `{"lat":16.35,"lon":-98.22,"depth_km":20}`
 
