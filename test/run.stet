@@ -3,81 +3,57 @@
 // PORT.
 import exec
 import io
-import json
+import json { Json }
 import net
 import settings
 import tasks
 
 const example_model: [u8] = embed "../models/example.json"
+
+// These limits are README.md's.
 const largest_datagram = 65_507
+const most_sensors = 500
+const most_layers = 2000
 
-fn start_server(port: net.Port) -> exec.Child {
-  program = Env.get("PROGRAM") else panic("PROGRAM isn't set")
-  command = exec.any_program(program, ["--listen", "127.0.0.1:{port}", "--model", "model.json"])
-  :started(server) = exec.start(command, exec.Start { output: :pipe, error: :inherit })
-    else panic("the server didn't start")
-  server
+// The numbers are whole, so that a datagram holds as many places as it can.
+data Source { lat: Int = 16, lon: Int = -98, depth_km: Int = 20 }
+
+data Place is Json {
+  name: Text = "",
+  lat: Int = 19,
+  lon: Int = -99,
+  p_correction_s: Int? = none,
+  s_correction_s: Int? = none,
 }
 
-fn connect(port: net.Port) -> net.Socket {
-  :ok(socket) = Udp.connect("127.0.0.1", port) else panic("there's no socket")
-  socket
+data Alert { sensors: List<Place>, needed: Int, wave: Text? = none }
+
+data Request is Json {
+  id: Text,
+  source: Source = Source {},
+  stations: List<Place> = [],
+  alert: Alert? = none,
 }
 
-fn places(count: Int) -> Text {
-  List.filled_by(count, i => "\{\"name\":\"{i}\",\"lat\":19,\"lon\":-99}").join(",")
+// Returns that many copies of the place, whose names count up from "0".
+fn Place.numbered(self, count: Int) -> List<Place> {
+  List.filled_by(count, i => Place { ..self, name: "{i}" })
 }
 
-fn request(id: Str, station_count: Int) -> Text {
-  source = `{"lat":16,"lon":-98,"depth_km":20}`
-  "\{\"id\":\"{id}\",\"source\":{source},\"stations\":[{places(station_count)}]}"
-}
+fn small_request(id: Str) -> Request { Request { id, stations: Place {}.numbered(3) } }
 
-fn send(socket: net.Socket, datagram: Str) {
-  if Udp.write(socket, datagram) is not :sent { panic("a request wasn't sent") }
-}
-
-fn receive_reply(socket: net.Socket) -> json.Doc {
-  var bytes = List<u8>()
-  received = tasks.limit_waits(20s, () => Udp.receive(socket, edit bytes, largest_datagram))
-  if received is not :ok(_, _) { panic("no reply came") }
-  if bytes.size > 1232 { panic("the reply is too large") }
-  json.parse(bytes)
-}
-
-fn check_reply(socket: net.Socket, id: Str, station_count: Int) {
-  check_answers(receive_reply(socket), id, station_count)
-}
-
-fn check_answers(reply: json.Doc, id: Str, station_count: Int) {
-  if reply.at("id").text() != id { panic("the reply is for another request") }
-  answered = reply.at("answers").items().count()
-  if answered + reply.at("omitted").int() != station_count { panic("a station is unaccounted for") }
-  if reply.at("answers").item(0).at("gap").float() <= 0.0 { panic("the gap is wrong") }
-}
-
-// These rest on the real stack and the real network, which tells the server about a closed port.
-fn check_outlasts_strangers(port: net.Port) {
-  client = connect(port)
-  nested = request("nested", 0).replace("[]", "[".repeat(32_000) + "]".repeat(32_000))
-  datagrams: List<Text> = ["", nested, nested.first_bytes(32_000), request("gone", 3)]
-  for datagram in datagrams {
-    stranger = connect(port)
-    send(stranger, datagram)
-    Udp.close(stranger)
-    send(client, request("after", 3))
-    check_reply(client, "after", 3)
+// Returns the request with as many stations at this place as the largest datagram holds.
+fn Request.filled_with(self, place: Place) -> Request {
+  var stations = List<Place>(), size = json.encode(self).size
+  loop {
+    station = Place { ..place, name: "{stations.size}" }
+    size += json.encode(station).size + if stations.is_empty() { 0 } else { ",".size }
+    if size > largest_datagram { return Request { ..self, stations } }
+    stations.push(station)
   }
 }
 
-fn check_refuses_to_start(port: net.Port) {
-  server = start_server(port)
-  if Exec.stream(server, :output)?.next() is not none { panic("the server started") }
-  if Exec.wait(server) is not :exited(2) { panic("the exit code is wrong") }
-}
-
-// The costliest ground for `request`: each layer under the source carries a head wave to each
-// station.
+// The costliest ground for the usual source: each layer under it carries a head wave to each place.
 fn fine_model(layer_count: Int) -> Text {
   model_of(List.filled_by(layer_count, i => {
     if i == 0 { return layer(0.0, 2.0) }
@@ -87,7 +63,7 @@ fn fine_model(layer_count: Int) -> Text {
 
 // These layers' heights are subnormal floats, which many processors take much longer over.
 pub fn thinnest_model() -> Text {
-  model_of(List.filled_by(2000, i => layer(F64(i) * 1e-312, 5.0 + F64(i) / 1000.0)))
+  model_of(List.filled_by(most_layers, i => layer(F64(i) * 1e-312, 5.0 + F64(i) / 1000.0)))
 }
 
 fn layer(top_km: F64, speed: F64) -> Text {
@@ -101,114 +77,177 @@ fn model_of(layers: [Text]) -> Text {
     + "]}"
 }
 
-// A model may be refused at the start, but a server that starts has to answer. Returns whether it
-// started.
-fn check_answers_if_started(port: net.Port, layer_count: Int) -> Bool {
-  io.save("model.json", fine_model(layer_count))
-  server = start_server(port)
-  if Exec.stream(server, :output)?.next() is none {
-    if Exec.wait(server) is not :exited(2) { panic("the exit code is wrong") }
-    return false
-  }
+// Returns none if the server refuses to start, which has to be with an exit code of 2.
+fn try_to_start(port: net.Port) -> exec.Child? {
+  program = Env.get("PROGRAM") else panic("PROGRAM isn't set")
+  command = exec.any_program(program, ["--listen", "127.0.0.1:{port}", "--model", "model.json"])
+  :started(server) = exec.start(command, exec.Start { output: :pipe, error: :inherit })
+    else panic("the program didn't run")
 
-  client = connect(port)
-  send(client, request("fine", 20))
-  check_reply(client, "fine", 20)
-  check_stops(server)
+  // It prints a line once it's listening.
+  if Exec.stream(server, :output)?.next() is not none { return server }
+  if Exec.wait(server) is not :exited(2) { panic("the exit code is wrong") }
+  none
+}
+
+// Runs the check with a client of a server that has this model, and then stops the server. Returns
+// false if the server refused to start.
+fn try_with_server<E>(port: net.Port, model: [u8], check: fn(net.Socket) fails E) -> Bool {
+  io.save("model.json", model)
+  server = try_to_start(port) else return false
+  check(connect(port))
+  if exec.stop(server, :term, 10s) is not :exited(0) { panic("the server didn't stop cleanly") }
   true
 }
 
-fn check_ever_finer_models(port: net.Port) {
-  var layer_count = 125
-  while check_answers_if_started(port, layer_count) { layer_count *= 2 }
-  if layer_count <= 2000 { panic("a model that can be served was refused") }
+fn with_server<E>(port: net.Port, model: [u8], check: fn(net.Socket) fails E) {
+  if not try_with_server(port, model, check) { panic("the server didn't start") }
 }
 
-// Sends 500 sensors, with as many stations as the largest datagram then holds. They're all at one
-// place, so the alert goes out as the fast wave gets there, and the warning is the gap.
-fn check_largest_drill(port: net.Port, model: [u8]) {
-  io.save("model.json", model)
-  server = start_server(port)
-  if Exec.stream(server, :output)?.next() is none { panic("the server didn't start") }
-
-  client = connect(port)
-  for depth_km in [0, 20, 150] {
-    drill = request("drill", 1370)
-      .replace(`"depth_km":20`, "\"depth_km\":{depth_km}")
-      .replace("]}", "],\"alert\":\{\"sensors\":[{places(500)}],\"needed\":500}}")
-    send(client, drill + " ".repeat(largest_datagram - drill.size))
-    reply = receive_reply(client)
-    check_answers(reply, "drill", 1370)
-    if reply.at("alert").at("sensor").text() != "99" { panic("the wrong sensor set off the alert") }
-    for answer in reply.at("answers").items() {
-      if answer.at("warning").float() != answer.at("gap").float() { panic("a warning is wrong") }
-    }
-  }
-
-  check_stops(server)
+fn connect(port: net.Port) -> net.Socket {
+  :ok(socket) = Udp.connect("127.0.0.1", port) else panic("there's no socket")
+  socket
 }
 
-// With these corrections both waves are timed at each of the 500 sensors. The stations have the
-// same ones, so the slow wave gets to them just as the alert goes out.
-pub fn check_largest_corrected_drill(port: net.Port, model: [u8], depth_km: Int) {
-  io.save("model.json", model)
-  server = start_server(port)
-  if Exec.stream(server, :output)?.next() is none { panic("the server didn't start") }
+fn send(client: net.Socket, datagram: Str) {
+  if Udp.write(client, datagram) is not :sent { panic("a request wasn't sent") }
+}
 
-  drill = request("drill", 705)
-    .replace(`"depth_km":20`, "\"depth_km\":{depth_km}")
-    .replace("]}", `],"alert":{"needed":500,"wave":"s","sensors":[` + places(500) + "]}}")
-    .replace("-99}", `-99,"s_correction_s":-9}`)
-  client = connect(port)
-  send(client, drill + " ".repeat(largest_datagram - drill.size))
+// The padding comes first, so that a server that lost a datagram's end couldn't read it.
+fn send_at_full_size(client: net.Socket, datagram: Str) {
+  send(client, datagram.pad_start(largest_datagram))
+}
+
+fn receive_reply(client: net.Socket) -> json.Doc {
+  var bytes = List<u8>()
+  received = tasks.limit_waits(20s, () => Udp.receive(client, edit bytes, largest_datagram))
+  if received is not :ok(_, _) { panic("no reply came") }
+  if bytes.size > 1232 { panic("the reply is too large") }
+  json.parse(bytes)
+}
+
+fn check_answers(reply: json.Doc, request: Request) {
+  if reply.at("id").text() != request.id { panic("the reply is for another request") }
+  counted = reply.at("answers").items().count() + reply.at("omitted").int()
+  if counted != request.stations.size { panic("a station is unaccounted for") }
+  if reply.at("answers").item(0).at("gap").float() <= 0.0 { panic("the gap is wrong") }
+}
+
+fn check_is_answered(client: net.Socket, request: Request) {
+  send(client, json.encode(request))
+  check_answers(receive_reply(client), request)
+}
+
+// Sends the request in the largest datagram, and returns the reply, which has to have answers.
+fn ask_at_full_size(client: net.Socket, request: Request) -> json.Doc {
+  send_at_full_size(client, json.encode(request))
   reply = receive_reply(client)
-  check_answers(reply, "drill", 705)
-  for answer in reply.at("answers").items() {
-    if answer.at("warning").float() != 0.0 { panic("a warning is wrong") }
+  check_answers(reply, request)
+  reply
+}
+
+fn check_refuses_to_start(port: net.Port) {
+  if try_to_start(port) is not none { panic("the server started") }
+}
+
+fn check_many_clients(port: net.Port) {
+  clients = List.filled_by(100, _ => connect(port))
+  for i, client in clients { send(client, json.encode(small_request("{i}"))) }
+  for i, client in clients { check_answers(receive_reply(client), small_request("{i}")) }
+}
+
+// These rest on the real stack and the real network, which tells the server about a closed port.
+fn check_outlasts_strangers(port: net.Port, client: net.Socket) {
+  depth = 32_000  // This nearly fills a datagram.
+  nested =
+    json.encode(Request { id: "nested" }).replace("[]", "[".repeat(depth) + "]".repeat(depth))
+  datagrams: List<Text> = [
+    "",
+    nested,
+    nested.first_bytes(depth),
+    json.encode(small_request("gone")),
+  ]
+  for datagram in datagrams {
+    stranger = connect(port)
+    send(stranger, datagram)
+    Udp.close(stranger)
+    check_is_answered(client, small_request("after"))
+  }
+}
+
+// A model may be refused at the start, but a server that starts has to answer.
+fn check_ever_finer_models(port: net.Port) {
+  request = Request { id: "fine", stations: Place {}.numbered(20) }  // These overfill a reply.
+  var layer_count = most_layers / 16
+  while try_with_server(
+    port,
+    fine_model(layer_count),
+    client => check_is_answered(client, request),
+  ) {
+    layer_count *= 2
   }
 
-  check_stops(server)
+  if layer_count <= most_layers { panic("a model that can be served was refused") }
+}
+
+// The largest request whose sensors and stations are all like this place. It needs every sensor.
+fn largest_drill(source: Source, place: Place, wave: Text? = none) -> Request {
+  alert = Alert { sensors: place.numbered(most_sensors), needed: most_sensors, wave }
+  Request { id: "drill", source, alert }.filled_with(place)
+}
+
+// The alert goes out as the fast wave gets to the one place, so each warning is the gap.
+fn check_largest_drill(port: net.Port, model: [u8]) {
+  with_server(port, model, client => {
+    for depth_km in [0, 20, 150] {
+      reply = ask_at_full_size(client, largest_drill(Source { depth_km }, Place {}))
+
+      // The reports all tie, so they're ordered by name, and as text "99" comes after "499".
+      if reply.at("alert").at("sensor").text() != "99" { panic("the wrong sensor set it off") }
+      for answer in reply.at("answers").items() {
+        if answer.at("warning").float() != answer.at("gap").float() { panic("a warning is wrong") }
+      }
+    }
+  })
+}
+
+// With this correction both waves are timed at each sensor. The stations have it too, so the slow
+// wave gets to them just as the alert goes out.
+pub fn check_largest_corrected_drill(port: net.Port, model: [u8], depth_km: Int) {
+  drill = largest_drill(Source { depth_km }, Place { s_correction_s: -9 }, wave: "s")
+  with_server(port, model, client => {
+    for answer in ask_at_full_size(client, drill).at("answers").items() {
+      if answer.at("warning").float() != 0.0 { panic("a warning is wrong") }
+    }
+  })
 }
 
 // Each slip is at the far end of the largest datagram, or else in every place that it has.
-fn check_largest_slips(port: net.Port) {
-  io.save("model.json", example_model)
-  server = start_server(port)
-  if Exec.stream(server, :output)?.next() is none { panic("the server didn't start") }
-
-  // The source is right under the places, so their corrections would put the fast wave before 0.
-  misplaced = `{"name":"last","lat":19,"lon":99}`
-  drill = request("drill", 705)
-    .replace(`"lat":16,"lon":-98`, `"lat":19,"lon":-99`)
-    .replace("]}", `],"alert":{"needed":499,"sensors":[` + "{places(499)},{misplaced}]}}")
-    .replace("-99}", `-99,"p_correction_s":-9}`)
-  client = connect(port)
-  reply = ask_at_full_size(client, drill)
-  check_answers(reply, "drill", 705)
-  if reply.at("alert").at("raised").int() != 499 { panic("the raised sensors are miscounted") }
-  if reply.at("alert").at("first_outside").int() != 499 { panic("the wrong sensor is blamed") }
+fn check_largest_slips(client: net.Socket) {
+  // The source is right under this place, so its correction would put the fast wave before 0.
+  early = Place { p_correction_s: -9 }
+  last = most_sensors - 1
+  alert = Alert { sensors: early.numbered(last) + [Place { name: "last", lon: 99 }], needed: last }
+  source = Source { lat: early.lat, lon: early.lon }
+  reply = ask_at_full_size(client, Request { id: "drill", source, alert }.filled_with(early))
+  if reply.at("alert").at("raised").int() != last { panic("the raised sensors are miscounted") }
+  if reply.at("alert").at("first_outside").int() != last { panic("the wrong sensor is blamed") }
   for answer in reply.at("answers").items() {
     if not answer.at("raised").bool() { panic("a raised time isn't marked") }
   }
 
-  repeat = ask_at_full_size(client, drill.replace(`"last"`, `"498"`))
+  var repeated = alert
+  repeated.sensors[last].name = "{last - 1}"
+  drill = Request { id: "drill", source, alert: repeated }.filled_with(early)
+  send_at_full_size(client, json.encode(drill))
+  repeat = receive_reply(client)
   if repeat.at("list").text() != "sensors" { panic("the wrong list is blamed") }
-  if repeat.at("name").text() != "498" { panic("the wrong name is blamed") }
+  if repeat.at("name").text() != "{last - 1}" { panic("the wrong name is blamed") }
 
-  if ask_at_full_size(client, "'STATIONS'").at("status").text() != "invalid" {
+  send_at_full_size(client, "'STATIONS'")
+  if receive_reply(client).at("status").text() != "invalid" {
     panic("a mistaken request isn't invalid")
   }
-
-  check_stops(server)
-}
-
-fn ask_at_full_size(client: net.Socket, datagram: Str) -> json.Doc {
-  send(client, " ".repeat(largest_datagram - datagram.size) + datagram)
-  receive_reply(client)
-}
-
-fn check_stops(server: exec.Child) {
-  if exec.stop(server, :term, 10s) is not :exited(0) { panic("the server didn't stop cleanly") }
 }
 
 fn main() {
@@ -217,31 +256,21 @@ fn main() {
   io.save("model.json", "\{}")
   check_refuses_to_start(port)
 
-  io.save("model.json", example_model)
-  server = start_server(port)
-  if Exec.stream(server, :output)?.next() is none { panic("the server didn't start") }
-  check_refuses_to_start(port)  // The port is taken.
-
-  clients = List.filled_by(100, _ => connect(port))
-  for i, client in clients { send(client, request("{i}", 3)) }
-  for i, client in clients { check_reply(client, "{i}", 3) }
-
-  check_outlasts_strangers(port)
-
-  crowded = request("largest", 1870)
-  send(clients[0], crowded + " ".repeat(largest_datagram - crowded.size))
-  check_reply(clients[0], "largest", 1870)
-  check_stops(server)
+  with_server(port, example_model, client => {
+    check_refuses_to_start(port)  // The port is taken.
+    check_many_clients(port)
+    check_outlasts_strangers(port, client)
+    _ = ask_at_full_size(client, Request { id: "largest" }.filled_with(Place {}))
+    check_largest_slips(client)
+  })
 
   check_ever_finer_models(port)
 
   check_largest_drill(port, example_model)
-  check_largest_drill(port, fine_model(2000))
+  check_largest_drill(port, fine_model(most_layers))
   check_largest_drill(port, thinnest_model())
 
   check_largest_corrected_drill(port, example_model, depth_km: 20)
-  check_largest_corrected_drill(port, fine_model(2000), depth_km: 150)
+  check_largest_corrected_drill(port, fine_model(most_layers), depth_km: 150)
   check_largest_corrected_drill(port, thinnest_model(), depth_km: 0)  // slow/ has a deep source.
-
-  check_largest_slips(port)
 }

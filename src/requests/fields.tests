@@ -18,6 +18,10 @@ test "a null id is no id, and a null alert is no alert" {
   expect ask(request(stations, id, alert: "null")) == ask(request(stations, id))
 }
 
+test "a request may have spaces before and after it" {
+  expect ask("  {request(cdmx)}  ") == ask(request(cdmx))
+}
+
 test "a number or a name that can't be used makes its request invalid, and is named" {
   (from, to, path) = each(
     (`:20`, `:1e999`, "source.depth_km"),
