@@ -1,10 +1,10 @@
-import ./protocol { Delay, DelaySeconds }
+import ./protocol { Delay }
 import ./rays { Wave }
 import ./samples { Site, goes_out }
 
 const epicenter = Position { lat: 16.35, lon: -98.22 }
 
-fn Site.sensor(self, name: Name, delay: DelaySeconds = 0) -> Sensor {
+fn Site.sensor(self, name: Name, delay: Seconds = 0) -> Sensor {
   Sensor { name, lat: @lat, lon: @lon, delay_s: Delay { seconds: delay } }
 }
 
@@ -44,10 +44,12 @@ test "reports in the same millisecond are a tie, whichever wave arrived first" {
   }) == goes_out(8.064, "a")
 }
 
-data Link { site: Site, delay: DelaySeconds }
+data Link { site: Site, delay: Delay }
 type Links = List<Link> where it.size <= 12
 
-fn Link.reports_at(self, wave: Wave) -> Seconds? { @site.time(wave).map(time => time + @delay) }
+fn Link.reports_at(self, wave: Wave) -> Seconds? {
+  @site.time(wave).map(time => time + @delay.seconds)
+}
 
 // This sorts nothing, and takes its times from the table.
 test "the alert waits for the earliest moment by which enough have reported, in any order" (
@@ -55,7 +57,7 @@ test "the alert waits for the earliest moment by which enough have reported, in 
   wave: Wave,
   delay_s: Delay,
 ) {
-  sensors = List.filled_by(links.size, i => links[i].site.sensor("{i}", links[i].delay))
+  sensors = List.filled_by(links.size, i => links[i].site.sensor("{i}", links[i].delay.seconds))
   times = links.filter_map(link => link.reports_at(wave))
   skipped = links.count(link => link.site is :outside | :too_far)
   first_outside = links.find_where(link => link.site is :outside)

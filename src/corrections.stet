@@ -1,7 +1,9 @@
 // Turns the model's times into a place's own. Stations and sensors both get theirs from here.
 import ./rays { Seconds }
 
-pub type CorrectionSeconds = Seconds where -10 <= it <= 10
+pub const max_correction_s = 10
+
+type CorrectionSeconds = Seconds where -max_correction_s <= it <= max_correction_s
 
 // What one place adds to each wave's time, for its height or its soil.
 pub data Corrections { p: CorrectionSeconds, s: CorrectionSeconds }

@@ -1,7 +1,7 @@
 // What requests and replies hold. Each is one JSON object, in one datagram.
 import format
 import json { Json }
-import ./corrections { CorrectionSeconds, Corrections }
+import ./corrections { Corrections, max_correction_s }
 import ./earth { Position }
 import ./model { OutOfRange }
 import ./rays { Seconds, Wave }
@@ -11,36 +11,26 @@ pub type Kilometers = Decimal(3)
 
 pub data Source { lat: F64, lon: F64, depth_km: F64 }
 
-pub type DelaySeconds = Seconds where 0 <= it <= 600
-pub data Delay { seconds: DelaySeconds = 0 }
+type SecondsWithin<below, above> = Seconds where -1000 * below <= it.units <= 1000 * above
 
-pub Delay is StandIn {
-  rejection = "must be 0 to 600 seconds, with no fraction of a millisecond"
+// A number of seconds in a request, from `-below` to `above`, that's read with no rounding.
+pub data ExactSeconds<below, above> { seconds: SecondsWithin<below, above> = 0 }
 
-  fn stand_in(self) -> json.RawJson { json.encode_raw(@seconds) }
-
-  fn from_stand_in(take value: json.RawJson) -> Delay? {
-    Delay { seconds: try DelaySeconds.of(try exact_seconds(value)) }
-  }
-}
-
-pub data Correction { seconds: CorrectionSeconds = 0 }
-
-pub Correction is StandIn {
-  rejection = "must be -10 to 10 seconds, with no fraction of a millisecond"
+pub ExactSeconds<below, above> is StandIn {
+  rejection = "must be {-below} to {above} seconds, with no fraction of a millisecond"
 
   fn stand_in(self) -> json.RawJson { json.encode_raw(@seconds) }
 
-  fn from_stand_in(take value: json.RawJson) -> Correction? {
-    Correction { seconds: try CorrectionSeconds.of(try exact_seconds(value)) }
+  // A plain Decimal would be read from a string too, and a float would round away a tiny fraction.
+  fn from_stand_in(take value: json.RawJson) -> ExactSeconds<below, above>? {
+    if value.text().starts_with(`"`) { return none }
+    seconds = try json.try_decode<Seconds>(value.text())
+    ExactSeconds { seconds: try SecondsWithin<below, above>.of(seconds) }
   }
 }
 
-// A plain Decimal would be read from a string too, and a float would round away a tiny fraction.
-fn exact_seconds(value: json.RawJson) -> Seconds? {
-  if value.text().starts_with(`"`) { return none }
-  json.try_decode<Seconds>(value.text())
-}
+pub type Delay = ExactSeconds<0, 600>
+pub type Correction = ExactSeconds<max_correction_s, max_correction_s>
 
 pub data Station {
   name: Name,

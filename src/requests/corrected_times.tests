@@ -1,6 +1,6 @@
 // What corrections do to stations and sensors. A time that's raised is in raised_times.tests.
 import ../corrections { Corrections }
-import ../protocol { DelaySeconds, Reply }
+import ../protocol { Delay, Reply }
 import ../rays { Seconds, Wave }
 import ../samples { Site, SiteInRange, a, b, c, drill, goes_out, near, request }
 import ./client { arrivals, ask, read_reply, times_at, warnings }
@@ -80,7 +80,7 @@ test "a station's corrections change nothing in a reply but its own times" (
 }
 
 // A station, and a sensor that's like it but for the delay.
-data Twin { site: SiteInRange, corrections: Corrections, delay: DelaySeconds }
+data Twin { site: SiteInRange, corrections: Corrections, delay: Delay }
 type Twins = List<Twin> where it.size <= 6
 
 fn Twin.json(self, name: Str, delay: Str? = none) -> Text {
@@ -92,10 +92,11 @@ test "each sensor reports at the time that's shown for a station like it, plus i
   wave: Wave,
 ) {
   stations = List.filled_by(twins.size, i => twins[i].json("{i}")).join(",")
-  sensors = List.filled_by(twins.size, i => twins[i].json("{i}", "{twins[i].delay}")).join(",")
+  sensors =
+    List.filled_by(twins.size, i => twins[i].json("{i}", "{twins[i].delay.seconds}")).join(",")
   shown = times_at(stations).map(((p, s, _)) => if wave is :p { p } else { s })
   sums = twins.map(twin => twin.site.plain_sum(wave, twin.corrections))
-  reports = List.filled_by(twins.size, i => (shown[i] + twins[i].delay, i)).sorted()
+  reports = List.filled_by(twins.size, i => (shown[i] + twins[i].delay.seconds, i)).sorted()
   raised = List.filled_by(twins.size, i => shown[i] - sums[i]).count(by => by > 0)
   for earlier, (time, i) in reports {
     options = "\"needed\":{earlier + 1},\"wave\":\"{wave.name}\""
