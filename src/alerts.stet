@@ -52,7 +52,8 @@ pub fn decide(model: Model, epicenter: Position, depth_km: Depth, plan: AlertPla
   paths = paths_for(model, depth_km, plan)
   reports = reports_from(model, epicenter, paths, plan.sensors)
   skipped = plan.sensors.size - reports.size
-  first_outside = plan.sensors.find_where(sensor => not model.region.contains(sensor.position()))
+  first_outside =
+    plan.sensors.find_where(sensor => not model.region.contains(sensor.place().position))
   if reports.size < plan.needed { return :too_few(Shortfall { skipped, first_outside }) }
 
   trigger = nth_report(reports, plan.needed)
@@ -78,7 +79,7 @@ pub proof fn unmarked_reports_are_exact(
       and sent.raised == 0 {
     every sensor in plan.sensors {
       if report_from(model, epicenter, paths_for(model, depth_km, plan), sensor) is some(report) {
-        km = epicenter.km_to(sensor.position())
+        km = epicenter.km_to(sensor.place().position)
         correction = if plan.wave is :p { sensor.p_correction_s } else { sensor.s_correction_s }
         report.time
           == Paths(model.layers, plan.wave, depth_km).first_arrival(km)
@@ -99,8 +100,8 @@ pub proof fn sensors_are_timed_like_stations(
 ) {
   claim every sensor in plan.sensors {
     if report_from(model, epicenter, paths_for(model, depth_km, plan), sensor) is some(report) {
-      km = epicenter.km_to(sensor.position())
-      (p, s) = sensor.corrections().applied_to(
+      km = epicenter.km_to(sensor.place().position)
+      (p, s) = sensor.place().corrections.applied_to(
         Paths(model.layers, :p, depth_km).first_arrival(km),
         Paths(model.layers, :s, depth_km).first_arrival(km),
       )
@@ -155,14 +156,15 @@ proof fn no_fewer_later(
 }
 
 spec fn count_in_range(model: Model, epicenter: Position, sensors: [Sensor]) -> Int {
-  sensors.count(sensor => model.covers_station(epicenter, sensor.position()))
+  sensors.count(sensor => model.is_in_range(epicenter, sensor.place().position))
 }
 
 spec fn is_first_outside(model: Model, sensors: [Sensor], position: Size?) -> Bool {
-  first = position else return every sensor in sensors { model.covers_place(sensor.position()) }
+  first = position
+    else return every sensor in sensors { model.covers_place(sensor.place().position) }
   first < sensors.size
-    and not model.covers_place(sensors[first].position())
-    and every i in 0..first { model.covers_place(sensors[i].position()) }
+    and not model.covers_place(sensors[first].place().position)
+    and every i in 0..first { model.covers_place(sensors[i].place().position) }
 }
 
 // How many of the sensors have reported, this many milliseconds after the earthquake starts.
@@ -186,7 +188,7 @@ spec fn count_raised(
 ) -> Int {
   sensors.count(sensor => {
     report_from(model, epicenter, paths, sensor) is some(report)
-      and report.time.units > plain_sum_ms(paths, epicenter.km_to(sensor.position()), sensor)
+      and report.time.units > plain_sum_ms(paths, epicenter.km_to(sensor.place().position), sensor)
   })
 }
 
@@ -201,12 +203,12 @@ spec fn plain_sum_ms(paths: SensorPaths, km: Distance, sensor: Sensor) -> Int {
 fn paths_for(model: Model, depth_km: Depth, plan: AlertPlan) -> SensorPaths {
   // The fast wave's paths are left out only if no sensor needs them.
   claim if result is :s(_, none) {
-    every sensor in plan.sensors { not sensor.corrections().could_swap_waves() }
+    every sensor in plan.sensors { not sensor.place().corrections.could_swap_waves() }
   }
 
   paths = Paths(model.layers, plan.wave, depth_km)
   if plan.wave is :p { return :p(paths) }
-  needs_fast = plan.sensors.any(sensor => sensor.corrections().could_swap_waves())
+  needs_fast = plan.sensors.any(sensor => sensor.place().corrections.could_swap_waves())
   :s(paths, if needs_fast { Paths(model.layers, :p, depth_km) } else { none })
 }
 
@@ -229,19 +231,19 @@ fn reports_from(
 
 // Returns none for a sensor that's out of range.
 fn report_from(model: Model, epicenter: Position, paths: SensorPaths, sensor: Sensor) -> Report? {
-  claim (result is not none) == model.covers_station(epicenter, sensor.position())
+  claim (result is not none) == model.is_in_range(epicenter, sensor.place().position)
   claim if result is some(report) {
-    arrival = paths.time_at(epicenter.km_to(sensor.position()), sensor.corrections())
+    arrival = paths.time_at(epicenter.km_to(sensor.place().position), sensor.place().corrections)
     report.sensor == sensor.name and report.time == arrival.seconds + sensor.delay_s.seconds
   }
 
   claim if result is some(report) {
-    sum_ms = plain_sum_ms(paths, epicenter.km_to(sensor.position()), sensor)
+    sum_ms = plain_sum_ms(paths, epicenter.km_to(sensor.place().position), sensor)
     if report.is_raised { report.time.units > sum_ms } else { report.time.units == sum_ms }
   }
 
-  km = model.station_distance(epicenter, sensor.position()) catch _ { return none }
-  arrival = paths.time_at(km, sensor.corrections())
+  km = model.place_distance(epicenter, sensor.place().position) catch _ { return none }
+  arrival = paths.time_at(km, sensor.place().corrections)
   Report {
     time: arrival.seconds + sensor.delay_s.seconds,
     sensor: sensor.name,

@@ -226,14 +226,14 @@ data Waves { p: Paths, s: Paths }
 // Finding the paths is most of a request's work, so this returns none if no station needs them.
 fn waves_to(model: Model, epicenter: Position, depth_km: Depth, stations: [Station]) -> Waves? {
   claim (result is not none)
-    == any station in stations { model.covers_station(epicenter, station.position()) }
+    == any station in stations { model.is_in_range(epicenter, station.place().position) }
   claim if result is some(waves) {
     identical(waves.p, Paths(model.layers, :p, depth_km))
       and identical(waves.s, Paths(model.layers, :s, depth_km))
   }
 
   for station in stations {
-    _ = model.station_distance(epicenter, station.position()) catch _ { continue }
+    _ = model.place_distance(epicenter, station.place().position) catch _ { continue }
     return Waves { p: Paths(model.layers, :p, depth_km), s: Paths(model.layers, :s, depth_km) }
   }
 
@@ -247,16 +247,14 @@ fn outcome_at(
   alert: Alert?,
   station: Station,
 ) -> Outcome {
-  spec place = station.position()
-  claim (result is :ok(_)) == model.covers_station(epicenter, place)
-  claim if result is :refused(refusal) {
-    model.is_true_of_station(refusal.reason, epicenter, place)
-  }
+  spec place = station.place().position
+  claim (result is :ok(_)) == model.is_in_range(epicenter, place)
+  claim if result is :refused(refusal) { model.is_true_of_place(refusal.reason, epicenter, place) }
 
   claim if result is :ok(arrivals) {
     waves is some(paths)
       and arrivals.km == Kilometers.from_float(epicenter.km_to(place), :half_even)
-      and (arrivals.p, arrivals.s) == station.corrections().applied_to(
+      and (arrivals.p, arrivals.s) == station.place().corrections.applied_to(
         paths.p.first_arrival(epicenter.km_to(place)),
         paths.s.first_arrival(epicenter.km_to(place)),
       )
@@ -274,15 +272,15 @@ fn outcome_at(
     }
   }
 
-  distance = model.station_distance(epicenter, station.position()) catch reason {
+  distance = model.place_distance(epicenter, station.place().position) catch reason {
     return :refused(Refusal { reason })
   }
 
   km = Kilometers.from_float(distance, :half_even) else panic("a distance on Earth is finite")
   paths = waves else panic("the paths are found if any station is in range")
   model_p = paths.p.first_arrival(distance)
-  fast = station.corrections().p_time(model_p)
-  slow = station.corrections().s_time(paths.s.first_arrival(distance), () => model_p)
+  fast = station.place().corrections.p_time(model_p)
+  slow = station.place().corrections.s_time(paths.s.first_arrival(distance), () => model_p)
   (p, s) = (fast.seconds, slow.seconds)
   warning = if alert is some(:ok(broadcast)) { s - broadcast.at } else { none }
   :ok(Arrivals { km, p, s, gap: s - p, raised: fast.is_raised or slow.is_raised, warning })

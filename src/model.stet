@@ -35,7 +35,7 @@ pub data Region { south: F64, north: F64, west: F64, east: F64 }
 pub data Model is Json {
   region: Region,
   max_depth_km: Depth,
-  max_distance_km: Distance,  // from the epicenter to a station
+  max_distance_km: Distance,  // from the epicenter to a station or a sensor
   layers: Layers,
 }
 
@@ -45,7 +45,8 @@ pub fn Region.contains(self, position: Position) -> Bool {
   @south <= position.lat <= @north and @west <= position.lon <= @east
 }
 
-// The model's range, as the claims state it.
+// The model's range, as the claims state it. A place is covered if it's in the region, and is in
+// range if it's also near enough to the epicenter.
 pub spec fn Model.covers_place(self, place: Position) -> Bool {
   place.lat >= @region.south
     and place.lat <= @region.north
@@ -57,8 +58,8 @@ pub spec fn Model.covers_source(self, epicenter: Position, depth_km: F64) -> Boo
   @covers_place(epicenter) and 0.0 <= depth_km <= @max_depth_km
 }
 
-pub spec fn Model.covers_station(self, epicenter: Position, station: Position) -> Bool {
-  @covers_place(station) and epicenter.km_to(station) <= @max_distance_km
+pub spec fn Model.is_in_range(self, epicenter: Position, place: Position) -> Bool {
+  @covers_place(place) and epicenter.km_to(place) <= @max_distance_km
 }
 
 pub spec fn Model.is_true_of_source(
@@ -75,15 +76,15 @@ pub spec fn Model.is_true_of_source(
   }
 }
 
-pub spec fn Model.is_true_of_station(
+pub spec fn Model.is_true_of_place(
   self,
   reason: OutOfRange,
   epicenter: Position,
-  station: Position,
+  place: Position,
 ) -> Bool {
   match reason {
-    :outside_region => not @covers_place(station)
-    :too_far => not epicenter.km_to(station) <= @max_distance_km
+    :outside_region => not @covers_place(place)
+    :too_far => not epicenter.km_to(place) <= @max_distance_km
     :above_surface | :too_deep => false
   }
 }
@@ -98,13 +99,13 @@ pub fn Model.source_depth(self, epicenter: Position, depth_km: F64) -> Depth fai
   if depth_km <= @max_depth_km { depth_km } else { fail :too_deep }
 }
 
-// Returns the distance to a station that's in range.
-pub fn Model.station_distance(self, epicenter: Position, station: Position) -> Distance
+// Returns the distance to a station or a sensor that's in range.
+pub fn Model.place_distance(self, epicenter: Position, place: Position) -> Distance
     fails OutOfRange {
-  claim succeeds == @covers_station(epicenter, station)
-  claim if succeeds { identical(result, epicenter.km_to(station)) }
+  claim succeeds == @is_in_range(epicenter, place)
+  claim if succeeds { identical(result, epicenter.km_to(place)) }
 
-  if not @region.contains(station) { fail :outside_region }
-  km = epicenter.km_to(station)
+  if not @region.contains(place) { fail :outside_region }
+  km = epicenter.km_to(place)
   if km <= @max_distance_km { km } else { fail :too_far }
 }

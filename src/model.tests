@@ -46,14 +46,14 @@ test "the edges of the range are inside it" {
   corner = Position { lat: each(14.0, 22.0), lon: each(-106.0, -92.0) }
   expect model.source_depth(corner, 0.0) == 0.0
   expect model.source_depth(corner, 100.0) == 100.0
-  expect model.station_distance(corner, corner) == 0.0
+  expect model.place_distance(corner, corner) == 0.0
 }
 
 test "a place just outside the region is refused" {
   model = samples.round_model()
   (lat, lon) = each((13.999, -99.0), (22.001, -99.0), (16.0, -106.001), (16.0, -91.999))
   expect model.source_depth(Position { lat, lon }, 10.0) fails :outside_region
-  expect model.station_distance(epicenter, Position { lat, lon }) fails :outside_region
+  expect model.place_distance(epicenter, Position { lat, lon }) fails :outside_region
 }
 
 test "depth and distance have limits" {
@@ -62,6 +62,6 @@ test "depth and distance have limits" {
   expect model.source_depth(epicenter, 100.001) fails :too_deep
 
   // 600 km is 5.3959 degrees.
-  expect model.station_distance(epicenter, Position { lat: 21.395, lon: -99.0 }) > 599.8
-  expect model.station_distance(epicenter, Position { lat: 21.396, lon: -99.0 }) fails :too_far
+  expect model.place_distance(epicenter, Position { lat: 21.395, lon: -99.0 }) > 599.8
+  expect model.place_distance(epicenter, Position { lat: 21.396, lon: -99.0 }) fails :too_far
 }

@@ -11,6 +11,8 @@ pub type Kilometers = Decimal(3)
 
 pub data Source { lat: F64, lon: F64, depth_km: F64 }
 
+pub fn Source.epicenter(self) -> Position { Position { lat: @lat, lon: @lon } }
+
 type SecondsWithin<below, above> = Seconds where -1000 * below <= it.units <= 1000 * above
 
 // A number of seconds in a request, from `-below` to `above`, that's read with no rounding.
@@ -40,6 +42,8 @@ pub data Station {
   s_correction_s: Correction = Correction {},
 }
 
+// This lists a station's fields again, since holding them in a `format.Flat` is slower to read, and
+// changes which fault a complaint names.
 pub data Sensor {
   name: Name,
   lat: F64,
@@ -48,6 +52,16 @@ pub data Sensor {
   s_correction_s: Correction = Correction {},
   delay_s: Delay = Delay {},
 }
+
+// What a wave's time depends on, at a station or at a sensor.
+pub data Place { position: Position, corrections: Corrections }
+
+fn Place.new(lat: F64, lon: F64, p: Correction, s: Correction) -> Place {
+  Place { position: Position { lat, lon }, corrections: Corrections { p: p.seconds, s: s.seconds } }
+}
+
+pub fn Station.place(self) -> Place { Place(@lat, @lon, @p_correction_s, @s_correction_s) }
+pub fn Sensor.place(self) -> Place { Place(@lat, @lon, @p_correction_s, @s_correction_s) }
 
 pub type Sensors = List<Sensor> where it.size <= 500
 pub type Needed = Int where 1 <= it <= 500
@@ -72,18 +86,6 @@ pub fn Request.station_names(self) -> List<Name> { @stations.map(station => stat
 pub fn Request.sensor_names(self) -> List<Name> {
   plan = @alert else return []
   plan.sensors.map(sensor => sensor.name)
-}
-
-pub fn Source.epicenter(self) -> Position { Position { lat: @lat, lon: @lon } }
-pub fn Station.position(self) -> Position { Position { lat: @lat, lon: @lon } }
-pub fn Sensor.position(self) -> Position { Position { lat: @lat, lon: @lon } }
-
-pub fn Station.corrections(self) -> Corrections {
-  Corrections { p: @p_correction_s.seconds, s: @s_correction_s.seconds }
-}
-
-pub fn Sensor.corrections(self) -> Corrections {
-  Corrections { p: @p_correction_s.seconds, s: @s_correction_s.seconds }
 }
 
 pub data Broadcast {
