@@ -2,15 +2,16 @@ import ./protocol { Delay }
 import ./rays { Wave }
 import ./samples { Site, goes_out }
 
-const epicenter = Position { lat: 16.35, lon: -98.22 }
-
 fn Site.sensor(self, name: Name, delay: Seconds = 0) -> Sensor {
   Sensor { name, lat: @lat, lon: @lon, delay_s: Delay { seconds: delay } }
 }
 
 fn sensors_at(sites: [Site]) -> List<Sensor> { sites.map(site => site.sensor(site.label)) }
 
-fn alert_for(plan: AlertPlan) -> Alert { decide(samples.example_model(), epicenter, 20.0, plan) }
+fn alert_for(plan: AlertPlan) -> Alert {
+  model = samples.example_model()
+  decide(samples.example_quake(model), plan)
+}
 
 test "the alert goes out its own delay after the last report that it needs" {
   plan = AlertPlan { sensors: sensors_at([:c, :a, :b]), needed: 2, delay_s: Delay { seconds: 3 } }

@@ -1,5 +1,5 @@
-// Turns the model's times into a place's own. Stations and sensors both get theirs from here.
-import ./rays { Seconds }
+// Turns the model's times into a place's own.
+import ./rays { Seconds, Wave }
 
 pub const max_correction_s = 10
 
@@ -11,19 +11,24 @@ pub data Corrections { p: CorrectionSeconds, s: CorrectionSeconds }
 // A time is raised if it's later than the model's time plus the correction.
 pub data CorrectedTime { seconds: Seconds, is_raised: Bool }
 
-fn no_earlier_than(earliest: Seconds, sum: Seconds) -> CorrectedTime {
-  CorrectedTime { seconds: max(sum, earliest), is_raised: sum < earliest }
+// Corrects one wave's time by itself. That isn't enough for the slow wave if `could_swap_waves`.
+pub fn Corrections.correct(self, wave: Wave, model_time: Seconds) -> CorrectedTime {
+  sum = model_time + if wave is :p { @p } else { @s }
+  CorrectedTime { seconds: max(sum, 0), is_raised: sum < 0 }
 }
 
-pub fn Corrections.p_time(self, model_p: Seconds) -> CorrectedTime {
-  no_earlier_than(0, model_p + @p)
-}
+// The slow wave never comes first, so where the corrections would put it there, it's held back.
+pub fn Corrections.correct_both(
+  self,
+  model_p: Seconds,
+  model_s: Seconds,
+) -> (CorrectedTime, CorrectedTime) {
+  (p, s) = (@correct(:p, model_p), @correct(:s, model_s))
+  if @could_swap_waves() and s.seconds < p.seconds {
+    return (p, CorrectedTime { seconds: p.seconds, is_raised: true })
+  }
 
-// The slow wave never comes before the fast one, so where the corrections would put it first, it's
-// held back. The fast wave is costly to time, so `model_p` is called only if that could happen.
-pub fn Corrections.s_time(self, model_s: Seconds, model_p: fn() -> Seconds) -> CorrectedTime {
-  earliest = if @could_swap_waves() { @p_time(model_p()).seconds } else { 0 }
-  no_earlier_than(earliest, model_s + @s)
+  (p, s)
 }
 
 // The model's own times are in order, so they stay that way unless P is put off more than S.

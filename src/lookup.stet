@@ -2,12 +2,12 @@
 import format
 import json
 import ./alerts
-import ./earth { Position }
 import ./model { Depth, Model }
 import ./protocol {
-  Alert, Answer, Arrivals, Complaint, Kilometers, Name, Outcome, Refusal, Reply, Request, Station,
+  Alert, Answer, Arrivals, Complaint, Kilometers, Name, Outcome, Place, Refusal, Reply, Request,
+  Station,
 }
-import ./rays { Paths }
+import ./timing { Quake, Timer }
 
 // This much crosses any IPv6 path, and most others, without being split into fragments.
 const max_reply_size = 1232
@@ -99,10 +99,11 @@ fn reply_to(model: Model, request: Request, room: Int) -> Reply {
       and is_first_repeat(plan.sensors.map(sensor => sensor.name), name)
   }
 
+  spec asked_quake = Quake { model, epicenter, depth_km: request.source.depth_km }
+
   // An answer is the one for its own station, and never makes the reply too large.
   claim every i, answer in result.answers {
-    waves = waves_to(model, epicenter, request.source.depth_km, request.stations)
-    answer.outcome.value == outcome_at(model, epicenter, waves, result.alert, request.stations[i])
+    is_outcome_at(asked_quake, request.stations[i].place(), result.alert, answer.outcome.value)
   }
 
   claim if not result.answers.is_empty() { json.encode(result).size <= room }
@@ -110,9 +111,10 @@ fn reply_to(model: Model, request: Request, room: Int) -> Reply {
   // Stations are omitted only if the next answer doesn't fit, and asking again always gets further.
   claim if result.status is :ok and result.omitted > 0 {
     station = request.stations[result.answers.size]
-    waves = waves_to(model, epicenter, request.source.depth_km, request.stations)
-    outcome = outcome_at(model, epicenter, waves, result.alert, station)
-    json.encode(result.with_answer(station.name, outcome)).size > room
+    any outcome: Outcome {
+      is_outcome_at(asked_quake, station.place(), result.alert, outcome)
+        and json.encode(result.with_answer(station.name, outcome)).size > room
+    }
   }
 
   claim if result.status is :ok and not request.stations.is_empty() {
@@ -122,7 +124,7 @@ fn reply_to(model: Model, request: Request, room: Int) -> Reply {
   // An `ok` has the alert that was asked for, whatever the stations and the room.
   claim (result.alert is not none) == (result.status is :ok and request.alert is not none)
   claim if result.alert is some(shown) and request.alert is some(plan) {
-    decided = alerts.decide(model, epicenter, request.source.depth_km, plan)
+    decided = alerts.decide(asked_quake, plan)
     shown == decided or shown == decided.without_sensor()
   }
 
@@ -130,21 +132,10 @@ fn reply_to(model: Model, request: Request, room: Int) -> Reply {
   claim if result.alert is some(:ok(shown))
       and shown.sensor is none
       and request.alert is some(plan) {
-    alert = alerts.decide(model, epicenter, request.source.depth_km, plan)
+    alert = alerts.decide(asked_quake, plan)
     unanswered = Reply { ..result, alert, answers: [], omitted: request.stations.size }
     result.answers.first() is some(first)
       and json.encode(unanswered.with_answer(first.name, first.outcome.value)).size > room
-  }
-
-  // A warning is the difference between two times in this reply, and never comes without an alert.
-  claim every answer in result.answers {
-    if answer.outcome.value is :ok(arrivals) {
-      if result.alert is some(:ok(shown)) {
-        arrivals.warning is some(warning) and warning == arrivals.s - shown.at
-      } else {
-        arrivals.warning is none
-      }
-    }
   }
 
   Request { id, source, stations, alert: asked } = request
@@ -161,10 +152,11 @@ fn reply_to(model: Model, request: Request, room: Int) -> Reply {
     return Reply { ..reply, status: :refused, reason }
   }
 
-  reply.alert = asked.map(plan => alerts.decide(model, source.epicenter(), depth_km, plan))
-  waves = waves_to(model, source.epicenter(), depth_km, stations)
+  quake = Quake { model, epicenter: source.epicenter(), depth_km }
+  reply.alert = asked.map(plan => alerts.decide(quake, plan))
+  var timer = Timer(quake)
   for station in stations {
-    outcome = outcome_at(model, source.epicenter(), waves, reply.alert, station)
+    outcome = outcome_at(edit timer, station.place(), reply.alert)
     longer = reply.with_answer(station.name, outcome)
     if json.encode(longer).size <= room {
       reply = longer
@@ -221,67 +213,52 @@ fn first_repeat(names: [Name]) -> Name? {
   none
 }
 
-data Waves { p: Paths, s: Paths }
+fn outcome_at(edit timer: Timer, place: Place, alert: Alert?) -> Outcome {
+  claim identical(timer.quake, old timer.quake)
+  claim is_outcome_at(timer.quake, place, alert, result)
 
-// Finding the paths is most of a request's work, so this returns none if no station needs them.
-fn waves_to(model: Model, epicenter: Position, depth_km: Depth, stations: [Station]) -> Waves? {
-  claim (result is not none)
-    == any station in stations { model.is_in_range(epicenter, station.place().position) }
-  claim if result is some(waves) {
-    identical(waves.p, Paths(model.layers, :p, depth_km))
-      and identical(waves.s, Paths(model.layers, :s, depth_km))
-  }
-
-  for station in stations {
-    _ = model.place_distance(epicenter, station.place().position) catch _ { continue }
-    return Waves { p: Paths(model.layers, :p, depth_km), s: Paths(model.layers, :s, depth_km) }
-  }
-
-  none
+  times = timer.times_at(place) catch reason { return :refused(Refusal { reason }) }
+  km = Kilometers.from_float(times.km, :half_even) else panic("a distance on Earth is finite")
+  (p, s) = (times.p.seconds, times.s.seconds)
+  warning = if alert is some(:ok(broadcast)) { s - broadcast.at } else { none }
+  :ok(Arrivals { km, p, s, gap: s - p, raised: times.p.is_raised or times.s.is_raised, warning })
 }
 
-fn outcome_at(
-  model: Model,
-  epicenter: Position,
-  waves: Waves?,
-  alert: Alert?,
-  station: Station,
-) -> Outcome {
-  spec place = station.place().position
-  claim (result is :ok(_)) == model.is_in_range(epicenter, place)
-  claim if result is :refused(refusal) { model.is_true_of_place(refusal.reason, epicenter, place) }
-
-  claim if result is :ok(arrivals) {
-    waves is some(paths)
-      and arrivals.km == Kilometers.from_float(epicenter.km_to(place), :half_even)
-      and (arrivals.p, arrivals.s) == station.place().corrections.applied_to(
-        paths.p.first_arrival(epicenter.km_to(place)),
-        paths.s.first_arrival(epicenter.km_to(place)),
-      )
-      and arrivals.gap == arrivals.s - arrivals.p
+// A place has times just when it's in range, and otherwise the reason for refusing it is true.
+spec fn is_outcome_at(quake: Quake, place: Place, alert: Alert?, outcome: Outcome) -> Bool {
+  match outcome {
+    :ok(arrivals) => quake.reaches(place)
+      and has_times_of(quake, place, arrivals)
+      and is_marked_truly(quake, place, arrivals)
+      and has_warning_of(alert, arrivals)
+    :refused(refusal) => not quake.reaches(place)
+      and quake.model.is_true_of_place(refusal.reason, quake.epicenter, place.position)
+      and (refusal.reason is :too_far) == quake.model.covers_place(place.position)
   }
+}
 
-  // Unmarked times are exactly the model's plus the corrections, and a mark is never false.
-  claim if result is :ok(arrivals) and waves is some(paths) {
-    sum_p = paths.p.first_arrival(epicenter.km_to(place)) + station.p_correction_s.seconds
-    sum_s = paths.s.first_arrival(epicenter.km_to(place)) + station.s_correction_s.seconds
-    if arrivals.raised {
-      arrivals.p > sum_p or arrivals.s > sum_s
-    } else {
-      arrivals.p == sum_p and arrivals.s == sum_s
-    }
+spec fn has_times_of(quake: Quake, place: Place, arrivals: Arrivals) -> Bool {
+  arrivals.km == Kilometers.from_float(quake.epicenter.km_to(place.position), :half_even)
+    and arrivals.p == quake.shown_time(place, :p)
+    and arrivals.s == quake.shown_time(place, :s)
+    and arrivals.gap == arrivals.s - arrivals.p
+}
+
+// Unmarked times are exactly the model's plus the corrections, and a mark is never false.
+spec fn is_marked_truly(quake: Quake, place: Place, arrivals: Arrivals) -> Bool {
+  (sum_p, sum_s) = (quake.plain_sum(place, :p), quake.plain_sum(place, :s))
+  if arrivals.raised {
+    arrivals.p > sum_p or arrivals.s > sum_s
+  } else {
+    arrivals.p == sum_p and arrivals.s == sum_s
   }
+}
 
-  distance = model.place_distance(epicenter, station.place().position) catch reason {
-    return :refused(Refusal { reason })
+// A warning is the difference between two times that are shown, and never comes without an alert.
+spec fn has_warning_of(alert: Alert?, arrivals: Arrivals) -> Bool {
+  if alert is some(:ok(broadcast)) {
+    arrivals.warning is some(warning) and warning == arrivals.s - broadcast.at
+  } else {
+    arrivals.warning is none
   }
-
-  km = Kilometers.from_float(distance, :half_even) else panic("a distance on Earth is finite")
-  paths = waves else panic("the paths are found if any station is in range")
-  model_p = paths.p.first_arrival(distance)
-  fast = station.place().corrections.p_time(model_p)
-  slow = station.place().corrections.s_time(paths.s.first_arrival(distance), () => model_p)
-  (p, s) = (fast.seconds, slow.seconds)
-  warning = if alert is some(:ok(broadcast)) { s - broadcast.at } else { none }
-  :ok(Arrivals { km, p, s, gap: s - p, raised: fast.is_raised or slow.is_raised, warning })
 }

@@ -3,6 +3,7 @@
 import sim
 import tasks
 import ./protocol { Broadcast, Name, Shortfall }
+import ./rays { Seconds }
 import ./requests/client { ask }
 import ./samples { drill, near, request, round_model_json, round_source, widest_name }
 
@@ -45,7 +46,7 @@ test "a first answer with the widest numbers fits the room of the tersest reques
   name: Name = each("a", widest_name)
   id: Name? = each(none, name)
   widest = "-9223372036854775.807"
-  (km, time) = (json.decode<Kilometers>(widest), json.decode<rays.Seconds>(widest))
+  (km, time) = (json.decode<Kilometers>(widest), json.decode<Seconds>(widest))
   outcome = each(
     Outcome.ok(Arrivals { km, p: time, s: time, gap: time, raised: true }),
     Outcome.refused(Refusal { reason: :outside_region }),
@@ -73,7 +74,7 @@ test "an alert with the widest numbers fits too, with a first answer or with its
   name: Name = each("a", widest_name)
   id: Name? = each(none, name)
   widest = "-9223372036854775.807"
-  (km, time) = (json.decode<Kilometers>(widest), json.decode<rays.Seconds>(widest))
+  (km, time) = (json.decode<Kilometers>(widest), json.decode<Seconds>(widest))
   broadcast = Broadcast { at: time, sensor: name, skipped: 500, first_outside: 499, raised: 500 }
   shortfall = Shortfall { skipped: 500, first_outside: 499 }
 

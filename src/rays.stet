@@ -21,7 +21,7 @@ data Ray { sine: F64, at_speed: Speed }
 data HeadWave { ray: Ray, critical_km: F64, crossing_s: F64 }
 
 // The paths that one wave can take from a source. The work of finding them grows with the square of
-// the number of layers, so a request does it once, and not for each place.
+// the number of layers, so they're found once, and not for each place.
 pub type Paths { layers: Layers, wave: Wave, depth_km: Depth, head_waves: List<HeadWave?> }
   claim @head_waves.size == @layers.size
   claim every i, layer in @layers {

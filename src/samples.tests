@@ -1,15 +1,21 @@
 // The models, places and requests that the tests share.
 import json
 import ./corrections { Corrections }
+import ./earth { Position }
 import ./model { Model }
 import ./protocol { Alert, Broadcast, Name }
 import ./rays { Seconds, Wave }
+import ./timing { Quake }
 
 pub const example_model_json: [u8] = embed "../models/example.json"
 
 pub fn example_model() -> Model { json.decode_strict<Model>(example_model_json) }
 
 pub const example_source = `{"lat":16.35,"lon":-98.22,"depth_km":20}`
+
+pub fn example_quake(model: Model) -> Quake {
+  Quake { model, epicenter: Position { lat: 16.35, lon: -98.22 }, depth_km: 20.0 }
+}
 
 // When each wave arrives from that source, in the example model.
 pub table Site | label: Str | lat: F64 | lon: F64 | p: Seconds? | s: Seconds? {

@@ -147,7 +147,9 @@ fn ask_at_full_size(client: net.Socket, request: Request) -> json.Doc {
 }
 
 fn check_refuses_to_start(port: net.Port) {
-  if try_to_start(port) is not none { panic("the server started") }
+  server = try_to_start(port) else return
+  _ = take server  // This kills it.
+  panic("the server started")
 }
 
 fn check_many_clients(port: net.Port) {
