@@ -2,10 +2,10 @@
 import format
 import json
 import ./alerts
+import ./complaints
 import ./model { Depth, Model }
 import ./protocol {
-  Alert, Answer, Arrivals, Complaint, Kilometers, Name, Outcome, Place, Refusal, Reply, Request,
-  Station,
+  Alert, Answer, Arrivals, Kilometers, Name, Outcome, Place, Refusal, Reply, Request, Station,
 }
 import ./timing { Quake, Timer }
 
@@ -28,7 +28,7 @@ pub fn respond(model: Model, datagram: [u8]) -> Text? uses nothing {
 
   room = min(max_reply_size, max_amplification * datagram.size)
   request = read_request(datagram) catch e {
-    return checked_for_size(try complain(datagram, e, room), room)
+    return checked_for_size(try complaints.complain(datagram, e, room), room)
   }
 
   checked_for_size(json.encode(reply_to(model, request, room)), room)
@@ -44,20 +44,6 @@ fn read_request(datagram: [u8]) -> Request {
 fn checked_for_size(take reply: Text, room: Int) -> Text {
   if reply.size > room { panic("the shortest reply to a datagram fits in its room") }
   reply
-}
-
-// Says what's wrong with a request, or if there's no room for that, just that something is.
-fn complain(datagram: [u8], error: json.Error, room: Int) -> Text? {
-  if not protocol.looks_like_request(datagram) { return none }
-  id = readable_id(datagram)
-  explained = json.encode(Complaint { id, error: error.public_message() })
-  if explained.size <= room { explained } else { json.encode(Complaint { id, error: none }) }
-}
-
-// The id has to be one that a good request could have, but the rest may be any JSON.
-fn readable_id(datagram: [u8]) -> Name? {
-  any_json = json.Options { allow_duplicates: true, keep_deeper_raw: true }
-  json.parse_with(datagram, any_json).at("id").decode_strict<Name>() catch _ { return none }
 }
 
 // Answers the stations in order, for as long as the reply fits in `room` bytes.

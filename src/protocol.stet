@@ -161,11 +161,3 @@ pub fn Reply.with_answer(self, name: Name, outcome: Outcome) -> Reply {
 
 // The reply to a request that can't be read. It has no counts, since its stations aren't known.
 pub data Complaint is Json { status: Text = "invalid", id: Name?, error: Text? }
-
-// Tells an attempt at a request from other traffic, which gets no reply. Two servers that
-// complained about each other's replies would never stop.
-pub fn looks_like_request(datagram: [u8]) -> Bool {
-  if datagram.starts_with(`{"status":`) { return false }
-  lowercase = datagram.lower_ascii()
-  [`"source"`, `"stations"`, "'source'", "'stations'"].any(word => lowercase.contains(word))
-}
