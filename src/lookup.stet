@@ -7,6 +7,7 @@ import ./model { Depth, Model }
 import ./protocol {
   Alert, Answer, Arrivals, Kilometers, Name, Outcome, Place, Refusal, Reply, Request, Station,
 }
+import ./repeats
 import ./timing { Quake, Timer }
 
 // This much crosses any IPv6 path, and most others, without being split into fragments.
@@ -57,7 +58,7 @@ fn reply_to(model: Model, request: Request, room: Int) -> Reply {
 
   // A request is turned down just when a name repeats or the source is out of range.
   spec epicenter = request.source.epicenter()
-  spec names_differ = stations_differ(request) and sensors_differ(request)
+  spec names_differ = repeats.points_to_first(request, none, none)
   claim (result.status is :ok)
     == (names_differ and model.covers_source(epicenter, request.source.depth_km))
   claim if result.status is not :ok { result.answers.is_empty() }
@@ -70,20 +71,7 @@ fn reply_to(model: Model, request: Request, room: Int) -> Reply {
     model.is_true_of_source(reason, epicenter, request.source.depth_km)
   }
 
-  // It points to a name just when one repeats. That's the first to, and the stations come first.
-  claim if names_differ { result.list is none and result.name is none }
-  claim if not stations_differ(request) {
-    result.list is some(:stations)
-      and result.name is some(name)
-      and is_first_repeat(request.stations.map(station => station.name), name)
-  }
-
-  claim if stations_differ(request) and not sensors_differ(request) {
-    result.list is some(:sensors)
-      and result.name is some(name)
-      and request.alert is some(plan)
-      and is_first_repeat(plan.sensors.map(sensor => sensor.name), name)
-  }
+  claim repeats.points_to_first(request, result.list, result.name)
 
   spec asked_quake = Quake { model, epicenter, depth_km: request.source.depth_km }
 
@@ -126,12 +114,8 @@ fn reply_to(model: Model, request: Request, room: Int) -> Reply {
 
   Request { id, source, stations, alert: asked } = request
   var reply = Reply { status: :ok, id, answers: [], omitted: stations.size }
-  if first_repeat(request.station_names()) is some(name) {
-    return Reply { ..reply, status: :duplicate_names, list: :stations, name }
-  }
-
-  if first_repeat(request.sensor_names()) is some(name) {
-    return Reply { ..reply, status: :duplicate_names, list: :sensors, name }
+  if repeats.first_in(request) is some(repeat) {
+    return Reply { ..reply, status: :duplicate_names, list: repeat.list, name: repeat.name }
   }
 
   depth_km = model.source_depth(source.epicenter(), source.depth_km) catch reason {
@@ -156,47 +140,6 @@ fn reply_to(model: Model, request: Request, room: Int) -> Reply {
   }
 
   reply
-}
-
-spec fn stations_differ(request: Request) -> Bool {
-  every i, station in request.stations {
-    every j in 0..i { request.stations[j].name != station.name }
-  }
-}
-
-spec fn sensors_differ(request: Request) -> Bool {
-  plan = request.alert else return true
-  every i, sensor in plan.sensors {
-    every j in 0..i { plan.sensors[j].name != sensor.name }
-  }
-}
-
-// An entry has this name, as an earlier one does, and no entry before it is a repeat.
-spec fn is_first_repeat(names: [Name], name: Name) -> Bool {
-  any i in 0..names.size {
-    names[i] == name and names[..i].has(name) and all_differ(names[..i])
-  }
-}
-
-spec fn all_differ(names: [Name]) -> Bool {
-  every i in 0..names.size {
-    every j in 0..i { names[j] != names[i] }
-  }
-}
-
-fn first_repeat(names: [Name]) -> Name? {
-  claim (result is none) == all_differ(names)
-  claim if result is some(name) { is_first_repeat(names, name) }
-
-  var seen = Set<Text>()
-  for i, name in names {
-    if not seen.add(name) {
-      prove names[..i].has(name) and all_differ(names[..i])
-      return name
-    }
-  }
-
-  none
 }
 
 fn outcome_at(edit timer: Timer, place: Place, alert: Alert?) -> Outcome {

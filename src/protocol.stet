@@ -81,13 +81,6 @@ pub data Request is Json {
   alert: AlertPlan? = none,
 }
 
-pub fn Request.station_names(self) -> List<Name> { @stations.map(station => station.name) }
-
-pub fn Request.sensor_names(self) -> List<Name> {
-  plan = @alert else return []
-  plan.sensors.map(sensor => sensor.name)
-}
-
 pub data Broadcast {
   at: Seconds,
   sensor: Name?,                // the one that set the alert off
