@@ -2,7 +2,7 @@
 // are in requests/.
 import sim
 import tasks
-import ./protocol { Broadcast, Name, Shortfall }
+import ./protocol { Alert, Arrivals, Broadcast, Kilometers, Name, Outcome, Refusal, Shortfall }
 import ./rays { Seconds }
 import ./requests/client { ask }
 import ./samples { drill, near, request, round_model_json, round_source, widest_name }
@@ -51,8 +51,7 @@ test "a first answer with the widest numbers fits the room of the tersest reques
     Outcome.ok(Arrivals { km, p: time, s: time, gap: time, raised: true }),
     Outcome.refused(Refusal { reason: :outside_region }),
   )
-  answers: List<Answer> = [Answer { name, outcome: format.Flat(outcome) }]
-  reply = Reply { status: :ok, id, answers, omitted: 65_535 }
+  reply = Reply { status: :ok, id, answers: [], omitted: 65_535 }.with_answer(name, outcome)
   expect json.encode(reply).size <= min(1232, 3 * tersest_request(id, [name]).size)
 }
 

@@ -49,7 +49,7 @@ spec fn is_first_repeat(names: [Name], name: Name) -> Bool {
   }
 }
 
-spec fn all_differ(names: [Name]) -> Bool {
+pub spec fn all_differ(names: [Name]) -> Bool {
   every i in 0..names.size {
     every j in 0..i { names[j] != names[i] }
   }
