@@ -6,7 +6,7 @@ import ./timing { Quake, Timer }
 
 part alert_rules
 
-data Report { time: Seconds, sensor: Name, is_raised: Bool }
+data Report { time: Seconds, sensor: read Name, is_raised: Bool }
 
 // The sensors have to have different names, or one would be counted twice.
 pub fn decide(quake: Quake, plan: AlertPlan) -> Alert {
