@@ -10,8 +10,9 @@ pub spec fn Quake.model_time(self, place: Place, wave: Wave) -> Seconds {
   @time_from_scratch(place, wave) else 0
 }
 
-// Only claims call this. It gives none for no place on Earth, but a spec function can't count with
-// code that isn't proved to return unless that code's result is optional.
+// Only claims call this, so it keeps no paths. Every distance on Earth is a Distance, so it never
+// returns none. But unless it's optional, the prover asks for a proof that timing a path can't
+// panic.
 fn Quake.time_from_scratch(self, place: Place, wave: Wave) -> Seconds? {
   km = try Distance.of(@epicenter.km_to(place.position))
   Paths(@model.layers, wave, @depth_km).first_arrival(km)
